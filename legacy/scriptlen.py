@@ -1,0 +1,134 @@
+"""The writers' room's script parser, and its estimate of how long a scene is.
+
+Scripts are plain text, in a subset of Fountain, with a blank line between paragraphs.
+"""
+
+import re
+from dataclasses import dataclass, field
+
+BYTES_PER_PAGE = 1200
+
+HEADING = re.compile(r"(INT|EXT|EST|I/E|INT/EXT)\.|(INT|EXT|I/E|INT/EXT) ")
+SCENE_NUMBER = re.compile(r"#([0-9A-Za-z.-]+)#$")
+TITLE_PAGE = re.compile(r"(title|credit|authors?|source|draft date|contact):", re.IGNORECASE)
+COMMENT_START = re.compile(r"/\*|\[\[")
+COMMENT_END = {"/*": "*/", "[[": "]]"}
+
+
+class ScriptError(Exception):
+    def __init__(self, line, message):
+        super().__init__(f"line {line}: {message}")
+        self.line = line
+        self.message = message
+
+
+@dataclass
+class Paragraph:
+    kind: str  # "action", "speech" or "transition"
+    lines: list
+    speaker: str = ""
+
+
+@dataclass
+class Scene:
+    number: str
+    heading: str
+    line: int
+    paragraphs: list = field(default_factory=list)
+
+
+@dataclass
+class Script:
+    opening: list = field(default_factory=list)  # The paragraphs before the first heading.
+    scenes: list = field(default_factory=list)
+
+
+def parse(text):
+    script = Script()
+    paragraphs = script.opening
+    for index, (line_number, lines) in enumerate(_blocks(text)):
+        if index == 0 and TITLE_PAGE.match(lines[0]):
+            continue
+        if _is_heading(lines[0]):
+            script.scenes.append(_scene(lines[0], line_number, len(script.scenes) + 1))
+            paragraphs = script.scenes[-1].paragraphs
+            lines = lines[1:]
+        if lines:
+            paragraphs.append(_paragraph(lines))
+    return script
+
+
+def estimate_eighths(scene):
+    """Guesses a scene's length from its size in bytes, to the nearest eighth of a page."""
+    texts = [scene.heading]
+    for paragraph in scene.paragraphs:
+        texts += [paragraph.speaker, *paragraph.lines]
+    size = sum(len(text.encode("utf-8")) for text in texts)
+    return max(1, (size * 8 + BYTES_PER_PAGE // 2) // BYTES_PER_PAGE)
+
+
+def _printed_lines(text):
+    """Yields each line with its number, leaving out [[notes]] and /* cuts */."""
+    closer, opened_on = None, 0
+    for number, line in enumerate(re.split(r"\r\n|\r|\n", text.removeprefix("\ufeff")), 1):
+        kept, at, has_comment = [], 0, closer is not None
+        while at < len(line):
+            if closer:
+                end = line.find(closer, at)
+                if end < 0:
+                    break
+                at, closer = end + len(closer), None
+            elif start := COMMENT_START.search(line, at):
+                kept.append(line[at : start.start()])
+                at, closer = start.end(), COMMENT_END[start.group()]
+                opened_on, has_comment = number, True
+            else:
+                kept.append(line[at:])
+                break
+        printed = "".join(kept).replace("\t", " ").strip()
+
+        # A line that holds only a comment isn't a blank line, so it doesn't end a speech.
+        if printed or not has_comment:
+            yield number, printed
+    if closer:
+        raise ScriptError(opened_on, f"a comment is never closed with {closer}")
+
+
+def _blocks(text):
+    """Yields each run of lines, with the number of its first. A heading always starts a new one."""
+    first, lines = 0, []
+    for number, line in _printed_lines(text):
+        if lines and (not line or HEADING.match(line)):
+            yield first, lines
+            lines = []
+
+        # Sections (#) and synopses (=) aren't printed.
+        if not line or (not lines and line[0] in "#="):
+            continue
+        if not lines:
+            first = number
+        lines.append(line)
+    if lines:
+        yield first, lines
+
+
+def _is_heading(line):
+    return bool(HEADING.match(line.upper())) or (line[0] == "." and line[1:2].isalnum())
+
+
+def _scene(line, line_number, position):
+    heading, number = line.removeprefix("."), str(position)
+    if found := SCENE_NUMBER.search(heading):
+        heading, number = heading[: found.start()].rstrip(), found.group(1).upper()
+    return Scene(number, heading, line_number)
+
+
+def _paragraph(lines):
+    first, rest = lines[0], lines[1:]
+    if first.startswith("!"):
+        return Paragraph("action", [first[1:], *rest])
+    if not rest and (first.startswith(">") or (first.isupper() and first.endswith("TO:"))):
+        return Paragraph("transition", [first.removeprefix(">").lstrip()])
+    if rest and (first.startswith("@") or first.partition("(")[0].isupper()):
+        return Paragraph("speech", rest, first.removeprefix("@"))
+    return Paragraph("action", lines)

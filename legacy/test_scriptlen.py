@@ -1,0 +1,65 @@
+import unittest
+
+from scriptlen import Paragraph, Scene, ScriptError, estimate_eighths, parse
+
+
+def paragraphs(text):
+    return parse("INT. BUKA - DAY\n\n" + text).scenes[0].paragraphs
+
+
+class Parsing(unittest.TestCase):
+    def test_scenes_are_numbered_by_position_unless_they_say(self):
+        script = parse("INT. BUKA - DAY\n\next. road - day #1a#\n\n.FLASHBACK\n\n...and so on")
+        self.assertEqual(
+            [(scene.number, scene.heading, scene.line) for scene in script.scenes],
+            [("1", "INT. BUKA - DAY", 1), ("1A", "ext. road - day", 3), ("3", "FLASHBACK", 5)],
+        )
+
+    def test_a_heading_in_capitals_needs_no_blank_lines(self):
+        script = parse("ADE\nCall me on\next. 204\nINT./EXT. CAR\nRain.")
+        self.assertEqual(script.opening, [Paragraph("speech", ["Call me on", "ext. 204"], "ADE")])
+        self.assertEqual(script.scenes, [Scene("1", "INT./EXT. CAR", 4, [Paragraph("action", ["Rain."])])])
+
+    def test_the_title_page_is_left_out(self):
+        script = parse("\ufeffTitle: Eko\r\nAuthor: Us\r\n\r\nFADE IN:\r\n")
+        self.assertEqual(script.opening, [Paragraph("action", ["FADE IN:"])])
+
+    def test_speeches(self):
+        for name in ["ADE", "ADE (on the phone)", "\u1eccLA\u0301"]:
+            self.assertEqual(paragraphs(f"{name}\n(low)\nYes."), [Paragraph("speech", ["(low)", "Yes."], name)])
+        self.assertEqual(paragraphs("@McCoy\nYes."), [Paragraph("speech", ["Yes."], "McCoy")])
+
+    def test_capitals_that_are_not_a_speaker(self):
+        self.assertEqual(
+            paragraphs("BANG!\n\n!NEPA\nstrikes.\n\nCUT TO:\n\n> FADE OUT."),
+            [
+                Paragraph("action", ["BANG!"]),
+                Paragraph("action", ["NEPA", "strikes."]),
+                Paragraph("transition", ["CUT TO:"]),
+                Paragraph("transition", ["FADE OUT."]),
+            ],
+        )
+
+    def test_what_is_not_printed(self):
+        text = "# Act one\n= They meet.\nADE\n[[louder?]]\nYes/* no */.\n/*\n\nINT. CUT SCENE\n*/\nNow."
+        self.assertEqual(paragraphs(text), [Paragraph("speech", ["Yes.", "Now."], "ADE")])
+
+    def test_an_open_comment_is_refused(self):
+        with self.assertRaisesRegex(ScriptError, "line 3: .* never closed"):
+            paragraphs("[[fix this\n\nINT. NEXT")
+
+
+class Estimating(unittest.TestCase):
+    def test_an_eighth_is_150_bytes(self):
+        for size, eighths in [(0, 1), (224, 1), (225, 2), (1200, 8)]:
+            self.assertEqual(estimate_eighths(Scene("1", "x" * size, 1)), eighths)
+
+    def test_tone_marks_inflate_it(self):
+        def estimate(name):
+            return estimate_eighths(Scene("1", "", 1, [Paragraph("speech", ["No."], name)] * 50))
+
+        self.assertEqual((estimate("OLA"), estimate("O\u0323LA\u0301")), (2, 3))
+
+
+if __name__ == "__main__":
+    unittest.main()
