@@ -1,0 +1,3 @@
+# Script Pages in Eighths
+
+`eighths SCRIPT` lists a script's scenes, with their lengths in eighths of a page.

@@ -1,0 +1,43 @@
+// eighths SCRIPT
+import cli
+import io
+import system
+import ./parser
+import ./problem { Problem }
+import ./report
+
+// Measures each scene of a script in eighths of a page.
+data Options { script: cli.File }
+
+Options is cli.Cli { script as "SCRIPT" }
+
+table Exit    | code: u8 {
+  ok          | 0
+  bad_input   | 2
+  output_lost | 3
+}
+
+// Reads a file and passes on its text. A problem with either is given the file's name.
+fn read_with<T: Owned>(file: cli.File, interpret: fn(Str) -> T fails Problem) -> T {
+  text = io.read_text(file.path()) catch e { fail Problem { message: "{e.unquoted()}" } }
+  interpret(text) catch e { fail Problem { message: "{file}: {e.message}" } }
+}
+
+fn run(options: Options) -> Exit {
+  script = read_with(options.script, text => parser.read_script(text))
+  io.write_stdout(report.scene_table(script.scenes))
+  :ok
+}
+
+fn main() -> u8 {
+  options = cli.read<Options>("eighths") catch e { return cli.report(e) }
+  exit = run(options) catch e {
+    return match e {
+      Problem(problem) =>
+        io.report(Exit.bad_input.code, "eighths: {system.unquoted_line(problem.message)}")
+      io.Error(reason) => io.report(Exit.output_lost.code, "eighths: output was lost: {reason}")
+    }
+  }
+
+  exit.code
+}

@@ -1,0 +1,51 @@
+// These tests run the real main, and the real Python, on a simulated machine.
+import server/scenarios { CommandResult, run_command, start_command, write_file }
+
+// Scene 1 is a quick exchange, which has many lines and few bytes. Scene 2 is the opposite.
+fn episode() -> Text {
+  "INT. BUKA - DAY\n\n"
+    + "ADE\nNo.\n\nBOLA\nYes.\n\n".repeat(9)
+    + "EXT. Ọ̀YỌ́ ROAD - NIGHT\n\n"
+    + "Ọ̀ṣọ́ ".repeat(60)
+    + "\n\nINT. CAR - NIGHT\n\nRain.\n"
+}
+
+fn with_tool(scene: fn()) {
+  scenarios.run(main, autostart: false, files: [("episode", episode().bytes)], scene)
+}
+
+fn refusal(message: Str) -> CommandResult {
+  CommandResult { exit_code: 2, stderr: "eighths: {message}\n" }
+}
+
+const scene_report = """
+  Scene  Old  Heading
+  1      1/8  INT. BUKA - DAY
+  2      6/8  EXT. Ọ̀YỌ́ ROAD - NIGHT
+  3      1/8  INT. CAR - NIGHT
+
+  """
+
+test "the scenes are listed" with scenarios {
+  with_tool(() => {
+    expect run_command("episode") == CommandResult { stdout: scene_report }
+  })
+}
+
+test "a script that can't be read is refused by name" with scenarios {
+  with_tool(() => {
+    write_file("latin1", [0xe9])
+    write_file("twice", "INT. A #1#\nINT. B #1#")
+    expect run_command("missing") == refusal("missing: no such file or folder")
+    expect run_command("latin1") == refusal("latin1: it isn't UTF-8 text")
+    expect run_command("twice") == refusal("twice: line 2: there's already a scene 1")
+  })
+}
+
+test "output that can't be written is reported" with scenarios {
+  with_tool(() => {
+    process = start_command("episode")
+    process.close_output()
+    expect process.wait_for_exit(1m) == 3
+  })
+}

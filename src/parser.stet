@@ -1,0 +1,41 @@
+// Reads a script with the room's Python module, legacy/scriptlen.py. parser.py answers the port.
+import ./problem { Problem }
+
+pub type Paragraph =
+  | action(lines: List<Text>)
+  | speech(speaker: Text, lines: List<Text>)
+  | transition(Text)
+
+pub data Scene {
+  number: Text,
+  heading: Text,
+  line: Size,  // Where the heading is in the script's file.
+  paragraphs: List<Paragraph>,
+  estimate: Size,  // The old length in eighths, from the scene's size in bytes.
+}
+
+// `opening` is whatever comes before the first heading, such as FADE IN.
+pub data Script { opening: List<Paragraph>, scenes: List<Scene> }
+
+pub data SyntaxProblem { line: Size, message: Text }
+
+pub port Parser {
+  parse(text: Str) readonly -> Script fails SyntaxProblem
+}
+
+// A schedule names scenes by number, so no two may share one.
+pub fn read_script(text: Str) -> Script {
+  script = Parser.parse(text) catch e { fail Problem.at(e.line, e.message) }
+  if script.scenes.is_empty() {
+    fail Problem { message: "there's no scene heading, such as INT. KITCHEN - DAY" }
+  }
+
+  var numbers = Set<Text>()
+  for scene in script.scenes {
+    if not numbers.add(scene.number) {
+      fail Problem.at(scene.line, "there's already a scene {scene.number}")
+    }
+  }
+
+  script
+}

@@ -1,0 +1,27 @@
+// These tests call the real Python.
+
+test "each kind of paragraph comes across, with its tone marks" {
+  script = read_script("FADE IN:\n\nINT. BUKA #4a#\n\nRain.\n\nỌLÁ\n(low)\nẸ ṣé.\n\nCUT TO:\n")
+  expect script.opening == [:action(["FADE IN:"])]
+  expect script.scenes == [
+    Scene {
+      number: "4A",
+      heading: "INT. BUKA",
+      line: 3,
+      paragraphs: [:action(["Rain."]), :speech("ỌLÁ", ["(low)", "Ẹ ṣé."]), :transition("CUT TO:")],
+      estimate: 1,
+    },
+  ]
+}
+
+expect read_script("") fails Problem {
+  message: "there's no scene heading, such as INT. KITCHEN - DAY",
+}
+
+expect read_script("INT. A\n[[") fails Problem {
+  message: "line 2: a comment is never closed with ]]",
+}
+
+expect read_script("INT. A #2#\nINT. B") fails Problem {
+  message: "line 2: there's already a scene 2",
+}
