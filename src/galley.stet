@@ -1,0 +1,65 @@
+// Sets a script as one long run of lines, before it's broken into pages.
+import unicode
+import ./parser { Paragraph, Script }
+import ./wrapping { Width, wrap }
+
+// The usual screenplay measures, in columns of 12-point Courier from the left margin.
+pub table Style | indent: Size | width: Width {
+  heading       | 0            | 60
+  action        | 0            | 60
+  speaker       | 22           | 38
+  parenthetical | 16           | 25
+  dialogue      | 10           | 35
+  transition    | 0            | 60
+}
+
+pub data Line {
+  style: Style,
+  text: Text,
+  scene: Size?,  // A position among the script's scenes, or none before the first heading.
+
+  // The lines of one heading, speech, transition or paragraph of action share a block number.
+  block: Size,
+}
+
+pub data Galley { lines: List<Line> = [] }
+
+pub fn Galley.of(script: Script) -> Galley {
+  var galley = Galley {}
+  for paragraph in script.opening { galley.add_paragraph(paragraph, none) }
+  for position, scene in script.scenes {
+    galley.lines.append(set(:heading, scene.heading, position, galley.lines.size))
+    for paragraph in scene.paragraphs { galley.add_paragraph(paragraph, position) }
+  }
+
+  galley
+}
+
+fn Galley.add_paragraph(edit self, paragraph: Paragraph, scene: Size?) {
+  block = @lines.size
+  match paragraph {
+    :action(texts) => for text in texts { @lines.append(set(:action, text, scene, block)) }
+    :transition(text) => @lines.append(set(:transition, text, scene, block))
+    :speech(speaker, texts) => {
+      @lines.append(set(:speaker, speaker, scene, block))
+      for text in texts {
+        @lines.append(set(style_in_speech(text), text, scene, block))
+      }
+    }
+  }
+}
+
+// A line such as "(low) Come here (now)" is dialogue, since its first bracket closes early.
+fn style_in_speech(text: Str) -> Style {
+  if text.starts_with("(") and text.find(')') == text.size - 1 { :parenthetical } else { :dialogue }
+}
+
+fn set(style: Style, text: Str, scene: Size?, block: Size) -> List<Line> {
+  wrap(text, style.width).map(part => Line { style, text: part, scene, block })
+}
+
+// The line as it's printed. A transition is set against the right margin.
+pub fn Line.indented(self) -> Text {
+  if @style is :transition { return unicode.pad_start(@text, @style.width) }
+  " ".repeat(@style.indent) + @text
+}

@@ -1,0 +1,39 @@
+fn lines_of(text: Str) -> List<Line> { Galley.of(parser.read_script(text)).lines }
+
+test "each style wraps at its own width" {
+  (style, before, after, width) = each(
+    (Style.heading, "INT. A\n\n.x", "x", 60),
+    (Style.action, "INT. A\n\nx", "x", 60),
+    (Style.speaker, "INT. A\n\n@x", "x\nYes.", 38),
+    (Style.parenthetical, "INT. A\n\nADE\n(", ")", 25),
+    (Style.dialogue, "INT. A\n\nADE\nx", "x", 35),
+    (Style.transition, "INT. A\n\n>x", "x", 60),
+  )
+  extra = each(0, 1)
+  lines = lines_of(before + "x".repeat(width - 2 + extra) + after)
+  expect lines[1..].count(line => line.style == style) == 1 + extra
+}
+
+test "lines know their scene and their block" {
+  lines = lines_of("FADE IN:\n\nINT. A\n\nRain.\nWind.\n\nADE\n(low)\n(a) b (c)\n\nINT. B")
+  expect lines.map(line => (line.style, line.scene, line.block)) == [
+    (:action, none, 0),
+    (:heading, 0, 1),
+    (:action, 0, 2),
+    (:action, 0, 2),
+    (:speaker, 0, 4),
+    (:parenthetical, 0, 4),
+    (:dialogue, 0, 4),
+    (:heading, 1, 7),
+  ]
+}
+
+test "lines are indented by their style" {
+  expect lines_of("INT. A\n\nADE\n(low)\nYes.\n\n> O\u{301}").map(line => line.indented()) == [
+    "INT. A",
+    " ".repeat(22) + "ADE",
+    " ".repeat(16) + "(low)",
+    " ".repeat(10) + "Yes.",
+    " ".repeat(59) + "O\u{301}",
+  ]
+}
