@@ -1,0 +1,86 @@
+// Breaks a galley into pages.
+import ./galley { Galley, Line }
+
+// A page of A4 at six lines to the inch, less its margins.
+pub const lines_per_page = 56
+
+pub type Row = written(Line) | blank(scene: Size?)
+
+// A page holds the galley's lines from `start` up to `end`. `rows` is all that's printed on it.
+pub data Page { start: Size, end: Size, rows: List<Row> }
+
+// What has to stay together, from the top of a page in this scene, is taller than a page.
+pub data TooTall { scene: Size? }
+
+pub fn paginate(galley: Galley, height: Size) -> List<Page> {
+  var pages = List<Page>(), start = 0
+  while start < galley.lines.size {
+    end = page_end(galley, start, height) else fail TooTall { scene: galley.lines[start].scene }
+    pages.push(Page { start, end, rows: rows_between(galley, start, end) })
+    start = end
+  }
+
+  pages
+}
+
+// A page ends at the last good break that fits, or at the last poor one if it has no good one.
+fn page_end(galley: Galley, start: Size, height: Size) -> Size? {
+  require start < galley.lines.size
+
+  var last_resort: Size? = none
+  for end in reverse start + 1..min(start + height, galley.lines.size) + 1 {
+    if rows_between(galley, start, end).size > height { continue }
+    match break_before(galley.lines, end) {
+      :good => return end
+      :poor => if last_resort is none { last_resort = end }
+      :forbidden => {}
+    }
+  }
+
+  last_resort
+}
+
+type Break = good | poor | forbidden
+
+fn break_before(lines: [Line], at: Size) -> Break {
+  require 0 < at <= lines.size
+
+  if at == lines.size { return :good }
+  above = lines[at - 1]
+  below = lines[at]
+  is_inside_block = above.block == below.block
+  match above.style {
+    :heading => if above.scene == below.scene { :forbidden } else { :poor }
+    :speaker => if is_inside_block { :forbidden } else { :poor }
+    :parenthetical if is_inside_block => :poor
+    :action | :parenthetical | :dialogue | :transition => {
+      if below.style is :transition or (is_inside_block and leaves_lone_line(lines, at)) {
+        :poor
+      } else {
+        :good
+      }
+    }
+  }
+}
+
+// A block that's split should have two lines on each side, not counting the speaker's name.
+fn leaves_lone_line(lines: [Line], at: Size) -> Bool {
+  [at - 2, at + 1].any(index => {
+    line = lines.get(index) else return true
+    line.block != lines[at].block or line.style is :speaker
+  })
+}
+
+// Blocks have a blank row between them, which belongs to the scene of the one below.
+fn rows_between(galley: Galley, start: Size, end: Size) -> List<Row> {
+  require start < end <= galley.lines.size
+
+  var rows = List<Row>()
+  for at in start..end {
+    line = galley.lines[at]
+    if at > start and galley.lines[at - 1].block != line.block { rows.push(:blank(line.scene)) }
+    rows.push(:written(line))
+  }
+
+  rows
+}
