@@ -4,7 +4,8 @@ import ./galley { Galley, Line }
 // A page of A4 at six lines to the inch, less its margins.
 pub const lines_per_page = 56
 
-pub type Row = written(Line) | blank(scene: Size?)
+// `added` is (MORE), or the repeated name, where a speech runs over the page.
+pub type Row = written(Line) | added(Line) | blank(scene: Size?)
 
 // A page holds the galley's lines from `start` up to `end`. `rows` is all that's printed on it.
 pub data Page { start: Size, end: Size, rows: List<Row> }
@@ -76,11 +77,25 @@ fn rows_between(galley: Galley, start: Size, end: Size) -> List<Row> {
   require start < end <= galley.lines.size
 
   var rows = List<Row>()
+  if splits_speech(galley.lines, start) {
+    for line in galley.continued_name(galley.lines[start]) { rows.push(:added(line)) }
+  }
+
   for at in start..end {
     line = galley.lines[at]
     if at > start and galley.lines[at - 1].block != line.block { rows.push(:blank(line.scene)) }
     rows.push(:written(line))
   }
 
+  if splits_speech(galley.lines, end) {
+    rows.push(:added(Line { ..galley.lines[end], style: :speaker, text: "(MORE)" }))
+  }
+
   rows
+}
+
+fn splits_speech(lines: [Line], at: Size) -> Bool {
+  0 < at < lines.size
+    and lines[at - 1].block == lines[at].block
+    and lines[at].style is :dialogue | :parenthetical
 }

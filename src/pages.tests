@@ -4,7 +4,7 @@ fn galley_of(text: Str) -> Galley { Galley.of(parser.read_script(text)) }
 
 fn Row.unindented(self) -> Text {
   match self {
-    :written(line) => line.text
+    :written(line) | :added(line) => line.text
     :blank(_) => ""
   }
 }
@@ -43,4 +43,57 @@ test "an empty scene's heading ends a page only if nothing else can" {
 
 test "a heading that leaves no room for its scene is refused" {
   expect laid_out("INT. A\n\na\n\nINT. {"x".repeat(200)}\n\nb", 6) fails TooTall { scene: 1 }
+}
+
+test "a speech that's split gets (MORE) and (CONT'D), which take room" {
+  expect laid_out("INT. A\n\nADE\na\nb\nc\nd\ne\nf\ng\nh", 6)
+    == ["INT. A//ADE/a/b/(MORE)", "ADE (CONT'D)/c/d/e/f/(MORE)", "ADE (CONT'D)/g/h"]
+}
+
+test "a name isn't marked as continued twice" {
+  expect laid_out("INT. A\n\nADE (cont'd)\na\nb\nc\nd", 6)[1] == "ADE (cont'd)/c/d"
+}
+
+test "a speech of three lines isn't split" {
+  expect laid_out("INT. A\n\na\n\nADE\nb\nc\nd", 7) == ["INT. A//a", "ADE/b/c/d"]
+}
+
+// Generated scripts are made of these.
+table Piece     | text: Str {
+  heading       | "\nINT. A\n"
+  long_heading  | "\nINT. THE BACK OFFICE OF THE MINISTRY OF WORKS AND HOUSING - LATE NIGHT\n"
+  action        | "\nRain.\n"
+  speech        | "\nỌLÁ\nNo.\n"
+  long_name     | "\nTHE PERMANENT SECRETARY'S SECOND ASSISTANT\n(low)\nNo.\n"
+  line          | "And so on.\n"
+  lines         | "One.\nTwo.\nThree.\n"
+  parenthetical | "(beat)\n"
+  transition    | "\nCUT TO:\n"
+}
+
+// The tallest opening above is two rows of heading, a blank, two of name, one more and (MORE).
+type SmallHeight = Int where 7 <= it <= 16
+
+test "as printed, nothing is stranded, lost or off the page" (
+  pieces: List<Piece>,
+  height: SmallHeight,
+) {
+  galley = galley_of("INT. A\n" + pieces.map(piece => piece.text).join("") + "\nThe end.")
+  var written = List<Line>()
+  for page in paginate(galley, height) {
+    expect page.rows.size <= height and page.rows[0] is not :blank(_)
+    for row in page.rows {
+      if row is :written(line) { written.push(line) }
+    }
+
+    has_more = page.rows[page.rows.size - 1].unindented() == "(MORE)"
+    :written(foot) = page.rows[page.rows.size - if has_more { 2 } else { 1 }]
+      else panic("a page ends with the writer's words")
+    expect foot.style is not :speaker
+    if foot.style is :heading {
+      expect galley.lines.all(line => line.scene != foot.scene or line.style is :heading)
+    }
+  }
+
+  expect written == galley.lines
 }
