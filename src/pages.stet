@@ -13,7 +13,40 @@ pub data Page { start: Size, end: Size, rows: List<Row> }
 // What has to stay together, from the top of a page in this scene, is taller than a page.
 pub data TooTall { scene: Size? }
 
+spec fn written_lines(rows: [Row]) -> [Line] {
+  rows.filter_map(row => if row is :written(line) { line } else { none })
+}
+
+// Whether a page that ended before lines[at] would part a heading from the rest of its scene, or a
+// name from the rest of its speech.
+spec fn strands(lines: [Line], at: Int) -> Bool {
+  0 < at < lines.size
+    and ((lines[at - 1].style is :heading and lines[at - 1].scene == lines[at].scene)
+      or (lines[at - 1].style is :speaker and lines[at - 1].block == lines[at].block))
+}
+
 pub fn paginate(galley: Galley, height: Size) -> List<Page> {
+  // **A heading or a name is never stranded at the foot of a page.**
+  claim if succeeds {
+    every page in result { not strands(galley.lines, page.end) }
+  }
+
+  // Nothing runs off the page, and each page prints just its own lines, of which it has some.
+  claim if succeeds {
+    every page in result {
+      page.rows.size <= height
+        and page.start < page.end <= galley.lines.size
+        and written_lines(page.rows) == galley.lines[page.start..page.end]
+    }
+  }
+
+  // The pages run from the first line to the last, with no gap or overlap.
+  claim if succeeds {
+    (result.last()?.end else 0) == galley.lines.size and every i, page in result {
+      page.start == if i == 0 { 0 } else { result[i - 1].end }
+    }
+  }
+
   var pages = List<Page>(), start = 0
   while start < galley.lines.size {
     end = page_end(galley, start, height) else fail TooTall { scene: galley.lines[start].scene }
@@ -28,8 +61,28 @@ pub fn paginate(galley: Galley, height: Size) -> List<Page> {
 fn page_end(galley: Galley, start: Size, height: Size) -> Size? {
   require start < galley.lines.size
 
+  claim if result is some(end) {
+    start < end <= galley.lines.size
+      and not strands(galley.lines, end)
+      and rows_between(galley, start, end).size <= height
+  }
+
+  // It gives up only if every break within `height` lines would strand something or overfill the
+  // page.
+  claim if result is none {
+    every end in start + 1..min(start + height, galley.lines.size) + 1 {
+      strands(galley.lines, end) or rows_between(galley, start, end).size > height
+    }
+  }
+
   var last_resort: Size? = none
   for end in reverse start + 1..min(start + height, galley.lines.size) + 1 {
+    invariant if last_resort is none {
+      every tried in end..min(start + height, galley.lines.size) + 1 {
+        strands(galley.lines, tried) or rows_between(galley, start, tried).size > height
+      }
+    }
+
     if rows_between(galley, start, end).size > height { continue }
     match break_before(galley.lines, end) {
       :good => return end
@@ -75,6 +128,7 @@ fn leaves_lone_line(lines: [Line], at: Size) -> Bool {
 // Blocks have a blank row between them, which belongs to the scene of the one below.
 fn rows_between(galley: Galley, start: Size, end: Size) -> List<Row> {
   require start < end <= galley.lines.size
+  claim written_lines(result) == galley.lines[start..end] and result.size >= end - start
 
   var rows = List<Row>()
   if splits_speech(galley.lines, start) {
