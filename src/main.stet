@@ -2,6 +2,9 @@
 import cli
 import io
 import system
+import ./galley { Galley }
+import ./lengths { SceneLength }
+import ./pages { Page }
 import ./parser
 import ./problem { Problem }
 import ./report
@@ -23,9 +26,24 @@ fn read_with<T: Owned>(file: cli.File, interpret: fn(Str) -> T fails Problem) ->
   interpret(text) catch e { fail Problem { message: "{file}: {e.message}" } }
 }
 
+data Layout { pages: List<Page>, scenes: List<SceneLength> }
+
+fn lay_out(text: Str) -> Layout {
+  script = parser.read_script(text)
+  laid_out = pages.paginate(Galley.of(script), pages.lines_per_page) catch e {
+    line = if e.scene is some(position) { script.scenes[position].line } else { 1 }
+    fail Problem.at(
+      line,
+      "a heading or a name in this scene leaves no room on the page for what follows it",
+    )
+  }
+
+  Layout { scenes: lengths.measure(script.scenes, laid_out), pages: laid_out }
+}
+
 fn run(options: Options) -> Exit {
-  script = read_with(options.script, text => parser.read_script(text))
-  io.write_stdout(report.scene_table(script.scenes))
+  layout = read_with(options.script, text => lay_out(text))
+  io.write_stdout(report.scene_table(layout.scenes))
   :ok
 }
 

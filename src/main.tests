@@ -19,14 +19,15 @@ fn refusal(message: Str) -> CommandResult {
 }
 
 const scene_report = """
-  Scene  Old  Heading
-  1      1/8  INT. BUKA - DAY
-  2      6/8  EXT. Ọ̀YỌ́ ROAD - NIGHT
-  3      1/8  INT. CAR - NIGHT
+  Scene  Lines  Old    New  Change  Heading
+  1         55  1/8      1    +7/8  INT. BUKA - DAY
+  2          6  6/8    1/8    -5/8  EXT. Ọ̀YỌ́ ROAD - NIGHT
+  3          4  1/8    1/8       0  INT. CAR - NIGHT
+  Total     65    1  1 2/8    +2/8
 
   """
 
-test "the scenes are listed" with scenarios {
+test "each scene's length is compared with its old estimate" with scenarios {
   with_tool(() => {
     expect run_command("episode") == CommandResult { stdout: scene_report }
   })
@@ -47,5 +48,14 @@ test "output that can't be written is reported" with scenarios {
     process = start_command("episode")
     process.close_output()
     expect process.wait_for_exit(1m) == 3
+  })
+}
+
+test "a name that's taller than a page is refused" with scenarios {
+  with_tool(() => {
+    write_file("tall", "INT. A\n\nRain.\n\nINT. B\n\n{"ADE ".repeat(600)}\nNo.")
+    expect run_command("tall") == refusal(
+      "tall: line 5: a heading or a name in this scene leaves no room on the page for what follows it"
+    )
   })
 }

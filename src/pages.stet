@@ -7,6 +7,13 @@ pub const lines_per_page = 56
 // `added` is (MORE), or the repeated name, where a speech runs over the page.
 pub type Row = written(Line) | added(Line) | blank(scene: Size?)
 
+pub fn Row.scene(self) -> Size? {
+  match self {
+    :written(line) | :added(line) => line.scene
+    :blank(scene) => scene
+  }
+}
+
 // A page holds the galley's lines from `start` up to `end`. `rows` is all that's printed on it.
 pub data Page { start: Size, end: Size, rows: List<Row> }
 

@@ -1,13 +1,24 @@
 // The tables that the command prints.
 import unicode
 import ./eighths
-import ./parser { Scene }
+import ./lengths { SceneLength }
 
-pub fn scene_table(scenes: [Scene]) -> Text {
-  var rows: List<List<Text>> = [["Scene", "Old", "Heading"]]
+pub fn scene_table(scenes: [SceneLength]) -> Text {
+  var rows: List<List<Text>> = [["Scene", "Lines", "Old", "New", "Change", "Heading"]]
   for scene in scenes {
-    rows.push([scene.number, eighths.format(scene.estimate), scene.heading])
+    rows.push(
+      [scene.number, "{scene.lines}"] + comparison(scene.estimate, scene.eighths) + [scene.heading]
+    )
   }
 
-  unicode.format_table(rows, [:left, :right])
+  total = comparison(scenes.sum(scene => scene.estimate), scenes.sum(scene => scene.eighths))
+  rows.push(["Total", "{scenes.sum(scene => scene.lines)}"] + total)
+  unicode.format_table(rows, [:left, :right, :right, :right, :right])
+}
+
+// The cells under Old, New and Change.
+fn comparison(estimate: Size, measured: Size) -> List<Text> {
+  sign = if measured > estimate { "+" } else if measured < estimate { "-" } else { "" }
+  change = sign + eighths.format((measured - estimate).abs())
+  [eighths.format(estimate), eighths.format(measured), change]
 }
