@@ -1,4 +1,4 @@
-// eighths SCRIPT
+// eighths SCRIPT [--pages]
 import cli
 import io
 import system
@@ -10,7 +10,10 @@ import ./problem { Problem }
 import ./report
 
 // Measures each scene of a script in eighths of a page.
-data Options { script: cli.File }
+data Options {
+  script: cli.File,
+  pages: Bool,  // print the pages in place of the report
+}
 
 Options is cli.Cli { script as "SCRIPT" }
 
@@ -43,6 +46,11 @@ fn lay_out(text: Str) -> Layout {
 
 fn run(options: Options) -> Exit {
   layout = read_with(options.script, text => lay_out(text))
+  if options.pages {
+    io.write_stdout(report.printed_pages(layout.pages))
+    return :ok
+  }
+
   io.write_stdout(report.scene_table(layout.scenes))
   :ok
 }

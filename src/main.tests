@@ -59,3 +59,15 @@ test "a name that's taller than a page is refused" with scenarios {
     )
   })
 }
+
+test "--pages prints the layout" with scenarios {
+  with_tool(() => {
+    write_file("speech", "INT. A\n\nADE\n" + "No.\n".repeat(54))
+    name = " ".repeat(22)
+    line = " ".repeat(10) + "No.\n"
+    rule = "-".repeat(26)
+    first = "{rule} page 1 {rule}\nINT. A\n\n{name}ADE\n{line.repeat(52)}{name}(MORE)\n"
+    second = "{rule} page 2 {rule}\n{name}ADE (CONT'D)\n{line}{line}"
+    expect run_command("speech --pages") == CommandResult { stdout: "{first}\n{second}" }
+  })
+}
