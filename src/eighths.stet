@@ -5,3 +5,19 @@ pub fn format(eighths: Size) -> Text {
   rest = eighths % 8
   if rest == 0 { "{pages}" } else if pages == 0 { "{rest}/8" } else { "{pages} {rest}/8" }
 }
+
+// Reads what `format` writes, and also a length such as 36/8.
+pub fn parse(text: Str) -> Size? {
+  match text.words().list() {
+    [only] => if only.has('/') { parse_fraction(only) } else { parse_pages(only) }
+    [pages, fraction] => {
+      rest = try parse_fraction(fraction)
+      if rest < 8 { Size.of((try parse_pages(pages)) + rest) } else { none }
+    }
+    else => none
+  }
+}
+
+fn parse_pages(text: Str) -> Size? { Size.of((try parse_count(text)) * 8) }
+fn parse_fraction(text: Str) -> Size? { parse_count(try text.strip_suffix("/8")) }
+fn parse_count(text: Str) -> Size? { Size.of(try text.parse_digits(10)) }

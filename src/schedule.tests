@@ -1,0 +1,30 @@
+test "a schedule is read as a spreadsheet saves it" {
+  text = "\u{feff}Scenes,Unit, Day ,Allowance\r\n\"2, 1a 7\",A,Mon,4 2/8\r\n,,,\r\n,B,Travel,0\r\n"
+  expect read_schedule(text) == [
+    Day { name: "Mon", allowance: 34, scene_numbers: ["2", "1A", "7"], line: 2 },
+    Day { name: "Travel", allowance: 0, scene_numbers: [], line: 4 },
+  ]
+}
+
+fn complaint(text: Str) -> Text {
+  _ = read_schedule(text) catch e { return e.message }
+  ""
+}
+
+const header = "day,allowance,scenes\n"
+
+expect complaint("") == "the first row has to name the columns day, allowance and scenes"
+expect complaint("Mon,4,1") == complaint("")
+expect complaint(header) == "there are no shooting days"
+expect complaint(header + ",4,1") == "line 2: the day has no name"
+expect complaint(header + "Mon,4.5,1").starts_with("line 2: write the allowance in pages")
+expect complaint(header + "Mon,4,1a 2 1A") == "line 2: scene 1A is listed twice"
+expect complaint(header + "Mon,4,1\nMON,4,2") == "line 3: there's already a day called \"MON\""
+
+test "scenes after an unquoted comma aren't silently dropped" {
+  expect complaint(header + "Mon,4,1,2").starts_with("line 2: ")
+}
+
+test "a column can't be given twice" {
+  expect complaint("day,allowance,scenes,Scenes\nMon,4,1,2").starts_with("line 1: ")
+}
