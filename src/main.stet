@@ -1,24 +1,29 @@
-// eighths SCRIPT [--pages]
+// eighths SCRIPT [SCHEDULE | --pages]
 import cli
 import io
 import system
+import ./days
 import ./galley { Galley }
 import ./lengths { SceneLength }
 import ./pages { Page }
 import ./parser
 import ./problem { Problem }
 import ./report
+import ./schedule
 
-// Measures each scene of a script in eighths of a page.
+// Measures each scene of a script in eighths of a page, and flags the shooting days that are over
+// their allowance.
 data Options {
-  script: cli.File,
-  pages: Bool,  // print the pages in place of the report
-}
+  script: cli.File,     // the script, as plain text
+  schedule: cli.File?,  // CSV with the columns day, allowance and scenes
+  pages: Bool,          // print the pages in place of the report
+} where not (pages and schedule is not none), "--pages doesn't take a schedule"
 
-Options is cli.Cli { script as "SCRIPT" }
+Options is cli.Cli { script as "SCRIPT", schedule as "SCHEDULE" }
 
 table Exit    | code: u8 {
   ok          | 0
+  day_is_over | 1
   bad_input   | 2
   output_lost | 3
 }
@@ -51,8 +56,15 @@ fn run(options: Options) -> Exit {
     return :ok
   }
 
-  io.write_stdout(report.scene_table(layout.scenes))
-  :ok
+  scene_table = report.scene_table(layout.scenes)
+  file = options.schedule else {
+    io.write_stdout(scene_table)
+    return :ok
+  }
+
+  shoot = read_with(file, text => days.add_up(schedule.read_schedule(text), layout.scenes))
+  io.write_stdout("{scene_table}\n{report.day_table(shoot, layout.scenes)}")
+  if shoot.any(day => day.verdict().is_over) { :day_is_over } else { :ok }
 }
 
 fn main() -> u8 {

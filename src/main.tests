@@ -71,3 +71,40 @@ test "--pages prints the layout" with scenarios {
     expect run_command("speech --pages") == CommandResult { stdout: "{first}\n{second}" }
   })
 }
+
+const day_report = """
+  Day  Allowance  Old    New  Change  Verdict            Scenes
+  Mon        4/8  1/8      1    +7/8  NOW OVER by 4/8    1
+  Tue        4/8  6/8    1/8    -5/8  now fits           2
+  Wed        6/8  7/8  1 1/8    +2/8  STILL OVER by 3/8  2 1
+  Thu          1  1/8      1    +7/8  fits               1
+
+  Days over their allowance: 2 of 4. The old estimate missed 1.
+  Scenes not scheduled: 3
+
+  """
+
+test "days that are over are flagged, and the exit code is 1" with scenarios {
+  with_tool(() => {
+    write_file("days", "day,allowance,scenes\nMon,4/8,1\nTue,4/8,2\nWed,6/8,2 1\nThu,1,1\n")
+    expect run_command("episode days")
+      == CommandResult { exit_code: 1, stdout: "{scene_report}\n{day_report}" }
+  })
+}
+
+test "a schedule that fits exits with 0" with scenarios {
+  with_tool(() => {
+    write_file("days", "day,allowance,scenes\nMon,1 2/8,1 2 3\n")
+    outcome = run_command("episode days")
+    expect outcome.exit_code == 0 and outcome.stdout.ends_with("over their allowance: 0 of 1.\n")
+  })
+}
+
+test "a wrong schedule is refused before anything is printed" with scenarios {
+  with_tool(() => {
+    write_file("days", "day,allowance,scenes\nMon,4,1\nTue,4,9\n")
+    expect run_command("episode days") == refusal("days: line 3: the script has no scene 9")
+    outcome = run_command("episode days --pages")
+    expect outcome.exit_code == 2 and outcome.stderr.contains("--pages doesn't take a schedule")
+  })
+}

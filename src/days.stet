@@ -1,0 +1,82 @@
+// Adds up each shooting day, and judges it against its allowance.
+import ./lengths { SceneLength }
+import ./problem { Problem }
+import ./schedule { Day }
+
+// The allowance and both totals are in eighths.
+pub type DayLength {
+  pub readonly name: Text,
+  pub readonly allowance: Size,
+  pub readonly scenes: List<SceneLength>,
+  pub readonly eighths: Size,
+  pub readonly estimate: Size,
+}
+  // **A day's total is exactly the sum of its scenes,** by either measure.
+  claim @eighths == @scenes.sum(scene => scene.eighths)
+  claim @estimate == @scenes.sum(scene => scene.estimate)
+
+pub fn add_up(days: [Day], scenes: [SceneLength]) -> List<DayLength> {
+  // Each day is there, with its own allowance and just the scenes that the schedule gives it.
+  claim if succeeds {
+    result.size == days.size and every i, length in result { is_for(length, days[i], scenes) }
+  }
+
+  var by_number = Map<Text, SceneLength>()
+  for scene in scenes { by_number[scene.number] = scene }
+  prove every number, scene in by_number { scene.number == number and scenes.has(scene) }
+  days.map(day => add_up_day(day, by_number))
+}
+
+spec fn is_for(length: DayLength, day: Day, scenes: [SceneLength]) -> Bool {
+  length.name == day.name
+    and length.allowance == day.allowance
+    and length.scenes.map(scene => scene.number) == day.scene_numbers
+    and every scene in length.scenes { scenes.has(scene) }
+}
+
+fn add_up_day(day: Day, by_number: Map<Text, SceneLength>) -> DayLength {
+  claim if succeeds {
+    result.name == day.name
+      and result.allowance == day.allowance
+      and result.scenes.size == day.scene_numbers.size
+      and every i, scene in result.scenes { by_number.get(day.scene_numbers[i]) == scene }
+  }
+
+  var scenes = List<SceneLength>()
+  for number in day.scene_numbers {
+    scenes.push(
+      by_number.get(number) else fail Problem.at(day.line, "the script has no scene {number}")
+    )
+  }
+
+  eighths = scenes.sum(scene => scene.eighths)
+  estimate = scenes.sum(scene => scene.estimate)
+  DayLength { name: day.name, allowance: day.allowance, scenes, eighths, estimate }
+}
+
+// "Now" and "still" compare the layout's verdict with the old estimate's.
+pub table Verdict | is_over: Bool | label: Str {
+  fits            | false         | "fits"
+  now_fits        | false         | "now fits"
+  now_over        | true          | "NOW OVER"
+  still_over      | true          | "STILL OVER"
+}
+
+pub fn DayLength.verdict(self) -> Verdict {
+  // **Every day that's over its allowance is flagged, and no other.**
+  claim result.is_over == (@scenes.sum(scene => scene.eighths) > @allowance)
+  claim (result is :fits | :now_over) == (@scenes.sum(scene => scene.estimate) <= @allowance)
+
+  match (@estimate > @allowance, @eighths > @allowance) {
+    (false, false) => :fits
+    (true, false) => :now_fits
+    (false, true) => :now_over
+    (true, true) => :still_over
+  }
+}
+
+// The numbers of the scenes that no day shoots, in the script's order.
+pub fn unscheduled(days: [DayLength], scenes: [SceneLength]) -> List<Text> {
+  scheduled = Set.of(days.flat_map(day => day.scenes.map(scene => scene.number)))
+  scenes.map(scene => scene.number).filter(number => not scheduled.has(number))
+}
