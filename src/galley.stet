@@ -24,7 +24,9 @@ pub data Line {
 
 pub data Galley {
   lines: List<Line> = [],
-  speakers: Map<Size, Text> = Map(),  // Who gives each speech, by its block number.
+
+  // For each speech's block, the name that would head a page on which it carries on.
+  continued_names: Map<Size, List<Line>> = Map(),
 }
 
 pub fn Galley.of(script: Script) -> Galley {
@@ -44,7 +46,7 @@ fn Galley.add_paragraph(edit self, paragraph: Paragraph, scene: Size?) {
     :action(texts) => for text in texts { @lines.append(set(:action, text, scene, block)) }
     :transition(text) => @lines.append(set(:transition, text, scene, block))
     :speech(speaker, texts) => {
-      @speakers[block] = speaker
+      @continued_names[block] = set(:speaker, marked_as_continued(speaker), scene, block)
       @lines.append(set(:speaker, speaker, scene, block))
       for text in texts {
         @lines.append(set(style_in_speech(text), text, scene, block))
@@ -62,11 +64,9 @@ fn set(style: Style, text: Str, scene: Size?, block: Size) -> List<Line> {
   wrap(text, style.width).map(part => Line { style, text: part, scene, block })
 }
 
-// The speaker's name again, for the top of a page that takes up a speech at `line`.
-pub fn Galley.continued_name(self, line: Line) -> List<Line> {
-  name = @speakers.get(line.block) else panic("every speech has a speaker")
+fn marked_as_continued(name: Str) -> Text {
   is_marked = ["(CONT'D)", "(CONT’D)"].any(mark => name.upper_ascii().contains(mark))
-  set(:speaker, if is_marked { name } else { "{name} (CONT'D)" }, line.scene, line.block)
+  if is_marked { name } else { "{name} (CONT'D)" }
 }
 
 // The line as it's printed. A transition is set against the right margin.

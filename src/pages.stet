@@ -139,7 +139,9 @@ fn rows_between(galley: Galley, start: Size, end: Size) -> List<Row> {
 
   var rows = List<Row>()
   if splits_speech(galley.lines, start) {
-    for line in galley.continued_name(galley.lines[start]) { rows.push(:added(line)) }
+    name =
+      galley.continued_names.get(galley.lines[start].block) else panic("a speech has a speaker")
+    for line in name { rows.push(:added(line)) }
   }
 
   for at in start..end {

@@ -1,0 +1,32 @@
+#!/bin/sh
+# Runs the built program, $PROGRAM, on far more than a series, and on scripts of awkward shapes.
+set -e
+
+python3 - <<'PYTHON'
+scene = "INT. BUKA - DAY\n\n" + "O\u0323LA\u0301\nNo.\n\n" * 4
+days = "".join(f"Day {day},4/8,{2 * day - 1} {2 * day}\n" for day in range(1, 10_001))
+files = {
+    "series": scene * 20_000,
+    "days": "day,allowance,scenes\n" + days,
+    "word": "INT. A\n\n" + "x" * 60 * 20_000,
+    "accents": "INT. A\n\na" + "\u0301" * 1_000_000,
+    "name": "INT. A\n\nADE" + " " * 1_000_000 + "B\n" + "No.\n" * 100_000,
+}
+for name, text in files.items():
+    with open(name, "w", encoding="utf-8") as file:
+        file.write(text)
+PYTHON
+
+# Each scene is 13 or 14 lines, which is two eighths.
+timeout 60 "$PROGRAM" series days > out
+grep -q '^Total  *[0-9]*  *2500  *5000  *+2500$' out
+grep -qx 'Days over their allowance: 0 of 10000.' out
+
+timeout 60 "$PROGRAM" word > out
+grep -q '^Total  *20002 ' out
+timeout 60 "$PROGRAM" accents > out
+grep -q '^Total  *3 ' out
+
+# This name heads nearly 2,000 pages, and has to be wrapped only once.
+timeout 60 "$PROGRAM" name --pages > out
+test "$(grep -c 'No\.$' out)" = 100000
