@@ -30,6 +30,27 @@ pub fn wrap(text: Str, width: Width) -> List<Text> {
   line_spans(letters_of(text), width).map(span => accented[span.start..span.end].join(""))
 }
 
+// Typing an accent anywhere in a paragraph leaves it with as many lines as it had.
+pub proof fn accent_adds_no_line(
+  plain: Str,
+  marked: Str,
+  before: [Char],
+  accent: Char,
+  after: [Char],
+  width: Width,
+) {
+  require unicode.category(accent) is :nonspacing_mark | :enclosing_mark
+  require plain.char_list() == before + after, marked.char_list() == before + [accent] + after
+  claim if wrap(plain, width) returns plain_lines and wrap(marked, width) returns marked_lines {
+    marked_lines.size == plain_lines.size
+  }
+
+  prove [accent].filter(char => columns(char) > 0) == []
+  prove (before + [accent]).filter(char => columns(char) > 0)
+    == before.filter(char => columns(char) > 0)
+  prove letters_of(marked) == letters_of(plain)
+}
+
 // Returns each letter, joined to the accents that follow it.
 fn accented_letters(text: Str) -> List<Text> {
   var letters = List<Text>()
