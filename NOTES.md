@@ -19,3 +19,35 @@
 4. A day's total is exactly the sum of its scenes.
 5. Every day that's over its allowance is flagged, and no other.
 6. Nothing that we wrote is lost or repeated in the layout, and nothing runs off the page.
+
+## Other rules
+**Lines**
+- Lines break at spaces, and not at hyphens. A word that's wider than its line is cut at the margin.
+- The writer's own line breaks and runs of spaces are kept, and a tab is one space.
+- A wide East Asian letter takes two columns. Control characters aren't printed, and nor is an accent
+  that has no letter to sit on.
+- Names wrap at 38 columns, and headings and transitions at 60.
+- Fountain's emphasis, centering, dual dialogue and forced page breaks (`===`) aren't applied. Their
+  marks count as text, except that a paragraph's leading `>` makes a transition, and `===` is dropped.
+
+**Page breaks**
+- One blank line separates paragraphs, except at the top of a page.
+- A speech that runs over a page ends with (MORE), and resumes under its name with (CONT'D).
+- A split speech or paragraph keeps two lines on each side, a parenthetical keeps the line after it,
+  and a transition doesn't start a page. These give way only if a page has no other place to end.
+- A script is refused if a heading or a name is so long that nothing can follow it on its page.
+
+**Lengths**
+- A scene's lines include the blank above its heading, and any (MORE) and (CONT'D). So a scene that
+  moves on the page can gain or lose a few lines.
+- Unused space at the foot of a page, and text before the first heading, count toward no scene.
+- The Total row adds up the rounded scenes, so it can differ from the number of pages.
+
+**Days**
+- A day that equals its allowance fits. NOW OVER means that it fitted by the old estimate, and STILL
+  OVER that it didn't. "now fits" means that only the old estimate was over.
+- A scene on several days counts in full on each. Scenes on no day are listed, and aren't an error.
+- A schedule is refused if it has no days, names a day twice, lists a scene twice in a day, or names
+  a scene that the script lacks. Case doesn't matter in scene numbers or in the names of days and
+  columns. Other columns are ignored.
+- A script is refused if it has no scenes, two with one number, or a comment that's never closed.

@@ -1,5 +1,15 @@
 #!/bin/sh
-# Runs the built program, $PROGRAM, with the Python that ships beside it.
+# Runs the built program, $PROGRAM, on README.md's examples, with the Python that ships beside it.
 set -e
-printf 'INT. BUKA - DAY\n\nRain.\n' > script
-"$PROGRAM" script | grep -q '1/8  *0  INT. BUKA - DAY'
+sample="$(dirname "$0")/../sample"
+
+"$PROGRAM" "$sample/episode.fountain" > out
+head -n 7 "$sample/report.txt" | diff - out
+
+"$PROGRAM" "$sample/episode.fountain" --pages > out
+test "$(grep -c -e '- page [0-9]* -' out)" = 2
+
+code=0
+"$PROGRAM" "$sample/episode.fountain" "$sample/schedule.csv" > out || code=$?
+test "$code" = 1
+diff "$sample/report.txt" out
