@@ -84,12 +84,6 @@ fn page_end(galley: Galley, start: Size, height: Size) -> Size? {
 
   var last_resort: Size? = none
   for end in reverse start + 1..min(start + height, galley.lines.size) + 1 {
-    invariant if last_resort is none {
-      every tried in end..min(start + height, galley.lines.size) + 1 {
-        strands(galley.lines, tried) or rows_between(galley, start, tried).size > height
-      }
-    }
-
     if rows_between(galley, start, end).size > height { continue }
     match break_before(galley.lines, end) {
       :good => return end

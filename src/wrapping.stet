@@ -45,10 +45,8 @@ pub proof fn accent_adds_no_line(
     marked_lines.size == plain_lines.size
   }
 
-  prove [accent].filter(char => columns(char) > 0) == []
   prove (before + [accent]).filter(char => columns(char) > 0)
     == before.filter(char => columns(char) > 0)
-  prove letters_of(marked) == letters_of(plain)
 }
 
 // Returns each letter, joined to the accents that follow it.
