@@ -48,9 +48,11 @@ gets an eighth for every seven lines, to the nearest. NOTES.md has the page brea
 
 ## What's proved
 - A combining accent takes no column, and typing one in a paragraph never changes its number of lines.
-- Wrapping leaves out no letter but a space, repeats none, and makes no line too wide.
-- No page ends between a heading and the rest of its scene, or between a name and its speech. The
-  pages hold every line once, in order, and none is too tall.
+- The places where a paragraph is broken leave out only spaces, repeat nothing, and make no line
+  wider than it was asked to be.
+- No page ends between a heading and the rest of its scene, or between a name and its speech. That
+  doesn't cover a scene that's only a heading (see NOTES.md).
+- The pages hold every line once, in order, and none is too tall.
 - Every scene counts as at least one eighth. Its length is its own rows on those pages, rounded as above.
 - A day's total is exactly the sum of the scenes that its schedule row names, and its verdict is
   "over" exactly when that exceeds the allowance.
@@ -60,6 +62,6 @@ gets an eighth for every seven lines, to the nearest. NOTES.md has the page brea
   their types as the program runs, and so is the rule that no two scenes share a number.
 - Labeling each line as a heading, a name or another style, with its scene and its speech, which the
   proofs about pages rely on.
-- Putting accents back on their letters, filling each line as far as it goes, the page break
-  preferences, and placing blank lines, (MORE) and (CONT'D).
+- Cutting the text at those places with its accents on, filling each line as far as it goes, each
+  style's width, the page break preferences, and placing blank lines, (MORE) and (CONT'D).
 - That a sound script or schedule is never refused, and all that's printed, with the exit codes.
