@@ -1,5 +1,8 @@
 // These tests run the real main, and the real Python, on a simulated machine.
+import random
 import server/scenarios { CommandResult, run_command, start_command, write_file }
+import ./drawn
+import ./model
 
 // Scene 1 is a quick exchange, which has many lines and few bytes. Scene 2 is the opposite.
 fn episode() -> Text {
@@ -106,5 +109,31 @@ test "a wrong schedule is refused before anything is printed" with scenarios {
     expect run_command("episode days") == refusal("days: line 3: the script has no scene 9")
     outcome = run_command("episode days --pages")
     expect outcome.exit_code == 2 and outcome.stderr.contains("--pages doesn't take a schedule")
+  })
+}
+
+// The rows of each page that --pages printed.
+fn pages_in(stdout: Str) -> List<List<Text>> {
+  var found = List<List<Text>>()
+  for line in stdout.lines() {
+    if line.trim_chars("-") == " page {found.size + 1} " {
+      if not found.is_empty() { expect found[found.size - 1].pop() == "" }
+      found.push([])
+    } else {
+      found[found.size - 1].push(line)
+    }
+  }
+
+  found
+}
+
+test "a drawn script's pages are printed as the model lays them out" (seed: u64) with scenarios {
+  var rng = random.new(seed)
+  script = drawn.script(edit rng)
+  with_tool(() => {
+    write_file("drawn", script.fountain())
+    outcome = run_command("drawn --pages")
+    expect outcome.exit_code == 0 and outcome.stderr == ""
+    expect pages_in(outcome.stdout) == model.pages(script).map(rows => rows.map(row => row.text))
   })
 }

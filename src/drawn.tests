@@ -1,0 +1,118 @@
+// Draws whole scripts at random. Each is kept as the parts that it's typed from, so that a test
+// knows what should be printed without asking the parser or the galley.
+import random { Rng }
+
+// A letter with its accents, and the room that it takes, which is written here by hand.
+pub data Letter { text: Text, columns: Int = 1 }
+
+pub type Kind = heading | action | speaker | parenthetical | dialogue | transition
+
+// One line of the script's file.
+pub data Typed { kind: Kind, letters: List<Letter> }
+
+// A heading, a speech, a transition or a paragraph of action.
+pub data Block { scene: Int?, lines: List<Typed> }
+
+pub data Drawn { blocks: List<Block>, numbers: List<Text> }
+
+pub fn spelled(letters: [Letter]) -> Text { letters.map(letter => letter.text).join("") }
+pub fn ascii(text: Str) -> List<Letter> { text.char_list().map(char => Letter { text: "{char}" }) }
+
+// There's no t, since a line that starts with "int " is a heading.
+const small_letters: List<Letter> = ascii("abdeilnorsuy-") + [
+  Letter { text: "\u{1ecd}\u{300}" },
+  Letter { text: "e\u{323}\u{301}" },
+  Letter { text: "\u{1e63}" },
+  Letter { text: "日", columns: 2 },
+]
+
+const capitals: List<Letter> =
+  ascii("ABDLMRU") + [Letter { text: "\u{1ecc}\u{300}" }, Letter { text: "E\u{323}\u{301}" }]
+
+// Usually up to `usual`, and now and then up to `rare`.
+fn some_count(edit rng: Rng, usual: Int, rare: Int) -> Int {
+  1 + rng.below(if rng.chance(0.1) { rare } else { usual })
+}
+
+fn words(edit rng: Rng, alphabet: [Letter], count: Int) -> List<Letter> {
+  var letters = List<Letter>()
+  for index in 0..count {
+    if index > 0 {
+      letters.append(ascii(if rng.chance(0.05) { "  " } else { " " }))
+    }
+
+    for _ in 0..1 + rng.below(if rng.chance(0.02) { 70 } else { 7 }) {
+      letters.push(alphabet[rng.below(alphabet.size)])
+    }
+  }
+
+  letters
+}
+
+fn typed(edit rng: Rng, kind: Kind) -> Typed {
+  count = some_count(edit rng, if kind is :action | :dialogue { 12 } else { 2 }, 14)
+  letters = match kind {
+    :heading => ascii("INT. ") + words(edit rng, capitals, count)
+    :speaker => words(edit rng, capitals, count)
+    :transition => words(edit rng, capitals, count) + ascii(" TO:")
+    :parenthetical => ascii("(") + words(edit rng, small_letters, count) + ascii(")")
+    :action | :dialogue => words(edit rng, small_letters, count)
+  }
+
+  Typed { kind, letters }
+}
+
+fn paragraph(edit rng: Rng) -> List<Typed> {
+  if rng.chance(0.1) { return [typed(edit rng, :transition)] }
+  is_speech = rng.chance(0.6)
+  var lines = List<Typed>()
+  if is_speech { lines.push(typed(edit rng, :speaker)) }
+  for _ in 0..some_count(edit rng, 3, if rng.chance(0.2) { 70 } else { 8 }) {
+    kind: Kind = if not is_speech {
+      :action
+    } else if rng.chance(0.25) {
+      :parenthetical
+    } else {
+      :dialogue
+    }
+
+    lines.push(typed(edit rng, kind))
+  }
+
+  lines
+}
+
+// A few pages, in which some scenes are only a heading and some speeches are taller than a page.
+pub fn script(edit rng: Rng) -> Drawn {
+  var blocks = List<Block>(), numbers = List<Text>()
+  for _ in 0..rng.below(3) {
+    blocks.push(Block { scene: none, lines: paragraph(edit rng) })
+  }
+
+  for scene in 0..1 + rng.below(10) {
+    numbers.push(if rng.chance(0.3) { "{scene}A" } else { "{scene + 1}" })
+    blocks.push(Block { scene, lines: [typed(edit rng, :heading)] })
+    for _ in 0..rng.below(7) { blocks.push(Block { scene, lines: paragraph(edit rng) }) }
+  }
+
+  Drawn { blocks, numbers }
+}
+
+// The script's file. A scene whose number is its position is left for the parser to number.
+pub fn Drawn.fountain(self) -> Text {
+  var text = ""
+  for block in @blocks {
+    for line in block.lines {
+      text.add(spelled(line.letters))
+      if line.kind is :heading and block.scene is some(scene) and @numbers[scene] != "{scene + 1}" {
+        text.add(" #{@numbers[scene].lower_ascii()}#")
+      }
+
+      text.add("\n")
+    }
+
+    text.add("\n")
+  }
+
+  text
+}

@@ -1,0 +1,103 @@
+// A slow, plain version of the command, written from README.md and NOTES.md. It starts from a drawn
+// script's parts, and shares no code or constant with the program.
+import ./drawn { Block, Drawn, Kind, Letter, Typed, ascii, spelled }
+
+table margin_and_width(kind: Kind) -> (Int, Int) {
+  :heading or :action or :transition => (0, 60)
+  :speaker                           => (22, 38)
+  :parenthetical                     => (16, 25)
+  :dialogue                          => (10, 35)
+}
+
+fn room(letters: [Letter]) -> Int { letters.sum(letter => letter.columns) }
+
+// Cuts each line at the margin, and then goes back to the end of a word, if there's one.
+fn printed_lines(typed: Typed) -> List<Text> {
+  (margin, width) = margin_and_width(typed.kind)
+  var lines = List<Text>(), rest = typed.letters[..]
+  while rest.find_where(letter => letter.text != " ") is some(start) {
+    rest = rest[start..]
+    var size = min(rest.size, width)
+    while room(rest[..size]) > width { size -= 1 }
+    if size < rest.size {
+      size = rest[..size + 1].find_last_where(letter => letter.text == " ") else size
+    }
+
+    while rest[size - 1].text == " " { size -= 1 }
+    indent = if typed.kind is :transition { 60 - room(rest[..size]) } else { margin }
+    lines.push(" ".repeat(indent) + spelled(rest[..size]))
+    rest = rest[size..]
+  }
+
+  lines
+}
+
+// `above` and `below` count the other lines of its block, apart from a name.
+data Line { text: Text, kind: Kind, block: Int, above: Int, below: Int }
+
+fn all_lines(script: Drawn) -> List<Line> {
+  var lines = List<Line>()
+  for index, block in script.blocks {
+    own = block.lines.flat_map(typed => printed_lines(typed).map(text => (text, typed.kind)))
+    name_size = own.count(((_, kind)) => kind is :speaker)
+    for at, (text, kind) in own {
+      lines.push(Line { text, kind, block: index, above: at - name_size, below: own.size - at - 1 })
+    }
+  }
+
+  lines
+}
+
+pub data Row { text: Text, scene: Int? }
+
+fn page_of(script: Drawn, lines: [Line]) -> List<Row> {
+  var rows = List<Row>()
+  for at, line in lines {
+    Block { scene, lines: typed } = script.blocks[line.block]
+    is_spoken = line.kind is :dialogue | :parenthetical
+    if at == 0 and is_spoken {
+      name = Typed { kind: :speaker, letters: typed[0].letters + ascii(" (CONT'D)") }
+      for text in printed_lines(name) { rows.push(Row { text, scene }) }
+    }
+
+    if at > 0 and lines[at - 1].below == 0 { rows.push(Row { text: "", scene }) }
+    rows.push(Row { text: line.text, scene })
+    if at == lines.size - 1 and is_spoken and line.below > 0 {
+      rows.push(Row { text: " ".repeat(22) + "(MORE)", scene })
+    }
+  }
+
+  rows
+}
+
+// 2 for a good place to end a page, 1 for a last resort, and 0 for never.
+fn merit(foot: Line, next: Line?) -> Int {
+  top = next else return 2
+  if foot.kind is :speaker { return 0 }
+  if foot.kind is :heading {
+    return if top.kind is :heading and foot.below == 0 { 1 } else { 0 }
+  }
+
+  if foot.below == 0 {
+    return if top.kind is :transition { 1 } else { 2 }
+  }
+
+  if foot.kind is :parenthetical | :transition or foot.above < 1 or foot.below < 2 { 1 } else { 2 }
+}
+
+pub fn pages(script: Drawn) -> List<List<Row>> {
+  lines = all_lines(script)
+  var laid_out = List<List<Row>>(), rest = lines[..]
+  while not rest.is_empty() {
+    var best = (0, 0)
+    for size in 1..=min(rest.size, 56) {
+      choice = (merit(rest[size - 1], rest.get(size)), size)
+      if choice > best and page_of(script, rest[..size]).size <= 56 { best = choice }
+    }
+
+    laid_out.push(page_of(script, rest[..best.1]))
+    rest = rest[best.1..]
+  }
+
+  laid_out
+}
