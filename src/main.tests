@@ -137,3 +137,40 @@ test "a drawn script's pages are printed as the model lays them out" (seed: u64)
     expect pages_in(outcome.stdout) == model.pages(script).map(rows => rows.map(row => row.text))
   })
 }
+
+// Each allowance is within an eighth of the day's old or new total, where a verdict changes.
+fn drawn_days(edit rng: random.Rng, lengths: [model.Length]) -> List<model.Day> {
+  var days = List<model.Day>()
+  for number in 1..=rng.between(1, 4) {
+    scenes = rng.sample(List.filled_by(lengths.size, scene => scene), rng.below(lengths.size + 1))
+    is_by_estimate = rng.chance(0.5)
+    total =
+      scenes.sum(scene => if is_by_estimate { lengths[scene].before } else { lengths[scene].now })
+    name = if rng.chance(0.5) { "Ọjọ\u{301} {number}" } else { "Day {number}" }
+    days.push(model.Day { name, allowance: max(0, total + rng.below(3) - 1), scenes })
+  }
+
+  days
+}
+
+test "a drawn shoot's totals, verdicts and exit code are the model's" (seed: u64) with scenarios {
+  var rng = random.new(seed)
+  script = drawn.script(edit rng)
+  shoot = drawn_days(edit rng, model.lengths(script))
+  var csv = "day,allowance,scenes\n"
+  for day in shoot {
+    allowance = if rng.chance(0.5) { model.in_pages(day.allowance) } else { "{day.allowance}/8" }
+    numbers = day.scenes.map(scene => script.numbers[scene].lower_ascii())
+    csv.add("{day.name},{allowance},\"{numbers.join(if rng.chance(0.5) { " " } else { ", " })}\"\n")
+  }
+
+  scene_table = model.scene_report(script)
+  (day_table, exit_code) = model.day_report(script, shoot)
+  with_tool(() => {
+    write_file("drawn", script.fountain())
+    write_file("days", csv)
+    expect run_command("drawn") == CommandResult { stdout: scene_table }
+    expect run_command("drawn days")
+      == CommandResult { exit_code, stdout: "{scene_table}\n{day_table}" }
+  })
+}

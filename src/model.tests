@@ -101,3 +101,104 @@ pub fn pages(script: Drawn) -> List<List<Row>> {
 
   laid_out
 }
+
+// Both lengths are in eighths.
+pub data Length { lines: Int, before: Int, now: Int }
+
+fn nearest_eighth(amount: Int, per_eighth: Int) -> Int {
+  var eighths = 1
+  while 2 * (amount - eighths * per_eighth) >= per_eighth { eighths += 1 }
+  eighths
+}
+
+pub fn lengths(script: Drawn) -> List<Length> {
+  rows = pages(script).flat_map(page => page)
+  List.filled_by(script.numbers.size, scene => {
+    lines = rows.count(row => row.scene == scene)
+    typed = script.blocks.filter(block => block.scene == scene).flat_map(block => block.lines)
+    bytes = typed.sum(line => spelled(line.letters).size)
+    Length { lines, before: nearest_eighth(bytes, 150), now: nearest_eighth(lines, 7) }
+  })
+}
+
+pub fn in_pages(eighths: Int) -> Text {
+  if eighths == 0 { return "0" }
+  "{eighths / 8} {eighths % 8}/8".trim_prefix("0 ").trim_suffix(" 0/8")
+}
+
+fn old_new_change(before: Int, now: Int) -> List<Text> {
+  sign = ["-", "", "+"][(now - before).sign() + 1]
+  [in_pages(before), in_pages(now), sign + in_pages((now - before).abs())]
+}
+
+// A day's name may have an acute accent, and no other cell that's padded has any.
+fn cell_width(cell: Str) -> Int { cell.replace("\u{301}", "").char_count() }
+
+// The four columns after the first are numbers, which are set to the right.
+fn lined_up(rows: [List<Text>]) -> Text {
+  var text = ""
+  for row in rows {
+    var line = ""
+    for column, cell in row {
+      widest = rows.map(other => cell_width(other.get(column) else "")).max() else 0
+      gap = " ".repeat(widest - cell_width(cell))
+      line.add(if 1 <= column <= 4 { "{gap}{cell}  " } else { "{cell}{gap}  " })
+    }
+
+    text.add(line.trim_end() + "\n")
+  }
+
+  text
+}
+
+pub fn scene_report(script: Drawn) -> Text {
+  measured = lengths(script)
+  headings = script.blocks.flat_map(block => block.lines).filter(line => line.kind is :heading)
+  var rows: List<List<Text>> = [["Scene", "Lines", "Old", "New", "Change", "Heading"]]
+  for scene, length in measured {
+    var row: List<Text> = [script.numbers[scene], "{length.lines}"]
+    rows.push(row + old_new_change(length.before, length.now) + [spelled(headings[scene].letters)])
+  }
+
+  total: List<Text> = ["Total", "{measured.sum(each => each.lines)}"]
+  rows.push(
+    total + old_new_change(measured.sum(each => each.before), measured.sum(each => each.now))
+  )
+  lined_up(rows)
+}
+
+// `scenes` are positions in the script.
+pub data Day { name: Text, allowance: Int, scenes: List<Int> }
+
+// The report on the days, and the exit code.
+pub fn day_report(script: Drawn, days: [Day]) -> (Text, u8) {
+  measured = lengths(script)
+  var rows: List<List<Text>> = [["Day", "Allowance", "Old", "New", "Change", "Verdict", "Scenes"]]
+  var over = 0, missed = 0
+  for day in days {
+    before = day.scenes.sum(scene => measured[scene].before)
+    now = day.scenes.sum(scene => measured[scene].now)
+    var verdict: Text = if before > day.allowance { "now fits" } else { "fits" }
+    if now > day.allowance {
+      over += 1
+      if before <= day.allowance { missed += 1 }
+      when = if before <= day.allowance { "NOW" } else { "STILL" }
+      verdict = "{when} OVER by {in_pages(now - day.allowance)}"
+    }
+
+    numbers = day.scenes.map(scene => script.numbers[scene]).join(" ")
+    rows.push(
+      [day.name, in_pages(day.allowance)] + old_new_change(before, now) + [verdict, numbers]
+    )
+  }
+
+  var text = "{lined_up(rows)}\nDays over their allowance: {over} of {days.size}."
+  text.add(if over > 0 { " The old estimate missed {missed}.\n" } else { "\n" })
+  var left_out = ""
+  for scene, number in script.numbers {
+    if not days.any(day => day.scenes.has(scene)) { left_out.add(" {number}") }
+  }
+
+  if left_out != "" { text.add("Scenes not scheduled:{left_out}\n") }
+  (text, if over > 0 { 1 } else { 0 })
+}
