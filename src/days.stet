@@ -1,7 +1,9 @@
 // Adds up each shooting day, and judges it against its allowance.
+part proofs/days
+
 import ./lengths { SceneLength }
 import ./problem { Problem }
-import ./schedule { Day }
+import ./schedule { Day, has_no_repeat }
 
 // The allowance and both totals are in eighths.
 pub type DayLength {
@@ -15,7 +17,18 @@ pub type DayLength {
   claim @eighths == @scenes.sum(scene => scene.eighths)
   claim @estimate == @scenes.sum(scene => scene.estimate)
 
+  // No scene is counted twice.
+  claim @scenes.all_distinct(scene => scene.number)
+
 pub fn add_up(days: [Day], scenes: [SceneLength]) -> List<DayLength> {
+  proved require scenes.all_distinct(scene => scene.number)
+  proved require every day in days { has_no_repeat(day) }
+
+  // It refuses a schedule only if that names a scene that the script lacks.
+  claim succeeds == every day in days {
+    every number in day.scene_numbers { scenes.any(scene => scene.number == number) }
+  }
+
   // Each day is there, with its own allowance and just the scenes that the schedule gives it.
   claim if succeeds {
     result.size == days.size and every i, length in result { is_for(length, days[i], scenes) }
@@ -24,7 +37,13 @@ pub fn add_up(days: [Day], scenes: [SceneLength]) -> List<DayLength> {
   var by_number = Map<Text, SceneLength>()
   for scene in scenes { by_number[scene.number] = scene }
   prove every number, scene in by_number { scene.number == number and scenes.has(scene) }
-  days.map(day => add_up_day(day, by_number))
+  prove every scene in scenes { by_number.has(scene.number) }
+  days.map(day => {
+    length = add_up_day(day, by_number)
+    proof adds_up(scenes, length.scenes, scene => scene.eighths)
+    proof adds_up(scenes, length.scenes, scene => scene.estimate)
+    length
+  })
 }
 
 spec fn is_for(length: DayLength, day: Day, scenes: [SceneLength]) -> Bool {
@@ -32,9 +51,19 @@ spec fn is_for(length: DayLength, day: Day, scenes: [SceneLength]) -> Bool {
     and length.allowance == day.allowance
     and length.scenes.map(scene => scene.number) == day.scene_numbers
     and every scene in length.scenes { scenes.has(scene) }
+    and length.eighths == total(scenes, day.scene_numbers, scene => scene.eighths)
+    and length.estimate == total(scenes, day.scene_numbers, scene => scene.estimate)
+}
+
+// Goes through the script, and counts each scene once if it's named, however often that is.
+spec fn total(scenes: [SceneLength], numbers: [Text], measure: fn(SceneLength) -> Int) -> Int {
+  scenes.sum(scene => if numbers.has(scene.number) { measure(scene) } else { 0 })
 }
 
 fn add_up_day(day: Day, by_number: Map<Text, SceneLength>) -> DayLength {
+  proved require has_no_repeat(day)
+  proved require every number, scene in by_number { scene.number == number }
+  claim succeeds == every number in day.scene_numbers { by_number.has(number) }
   claim if succeeds {
     result.name == day.name
       and result.allowance == day.allowance

@@ -23,8 +23,10 @@ pub port Parser {
   parse(text: Str) readonly -> Script fails SyntaxProblem
 }
 
-// A schedule names scenes by number, so no two may share one.
 pub fn read_script(text: Str) -> Script {
+  // A schedule names scenes by number, so no two may share one.
+  claim if succeeds { result.scenes.all_distinct(scene => scene.number) }
+
   script = Parser.parse(text) catch e { fail Problem.at(e.line, e.message) }
   if script.scenes.is_empty() {
     fail Problem { message: "there's no scene heading, such as INT. KITCHEN - DAY" }

@@ -7,13 +7,24 @@ import ./problem { Problem }
 // `allowance` is in eighths, and `line` is where the day is in the schedule's file.
 pub data Day { name: Text, allowance: Size, scene_numbers: List<Text>, line: Size }
 
+// Whether the day lists each of its scenes only once.
+pub spec fn has_no_repeat(day: Day) -> Bool { day.scene_numbers.all_distinct(number => number) }
+
 const number_separators = ascii_set(" ,;\t\r\n")
 
 pub fn read_schedule(text: Str) -> List<Day> {
+  claim if succeeds {
+    every day in result { has_no_repeat(day) }
+  }
+
   read_days(text) catch csv.ParseError(e) { fail Problem.at(e.line, "{e.kind.message()}") }
 }
 
 fn read_days(text: Str) -> List<Day> {
+  claim if succeeds {
+    every day in result { has_no_repeat(day) }
+  }
+
   var reader = csv.named_reader(text, ',')
   reader.rename_columns(name => name.trim().lower_ascii())
   if not ["day", "allowance", "scenes"].all(column => reader.names.has(column)) {
@@ -39,6 +50,8 @@ fn read_days(text: Str) -> List<Day> {
 }
 
 fn read_day(reader: csv.Reader) -> Day {
+  claim if succeeds { has_no_repeat(result) }
+
   line = reader.line
   name = cell(reader, "day")
   if name.is_empty() { fail Problem.at(line, "the day has no name") }
