@@ -3,6 +3,8 @@
 // A letter here is any character that takes up room, including a space. The breaks are chosen from
 // the letters alone, and then each letter gets its accents back. So an accent can't move a break,
 // or be parted from its letter.
+part proofs/wrapping
+
 import unicode
 
 // The widest letters take two columns, and a line has to hold at least one.
@@ -14,6 +16,12 @@ fn columns(char: Char) -> Int {
   // **A combining accent never takes up a column.**
   claim if unicode.category(char) is :nonspacing_mark | :enclosing_mark { result == 0 }
 
+  // Anything else that's printed takes the room that a terminal gives it.
+  claim if unicode.category(char) is not :nonspacing_mark | :enclosing_mark
+      and not char.is_unsafe_to_print() {
+    result == unicode.char_width(char)
+  }
+
   if is_accent(char) or char.is_unsafe_to_print() { 0 } else { unicode.char_width(char) }
 }
 
@@ -21,13 +29,67 @@ fn is_accent(char: Char) -> Bool { unicode.category(char) is :nonspacing_mark | 
 
 fn letters_of(text: Str) -> List<Char> { text.char_list().filter(char => columns(char) > 0) }
 
+pub spec fn chars_of(text: Str) -> [Char] { text.chars.remaining() }
+pub spec fn width_of(text: Str) -> Int { total_columns(chars_of(text)) }
+
+// A glyph is a letter and the accents that follow it. Control characters are in none.
+spec fn glyphs(chars: [Char]) -> [[Char]] {
+  claim every glyph in result { is_glyph(glyph) }
+
+  last = chars.last() else return []
+  before = glyphs(chars[..chars.size - 1])
+  if columns(last) > 0 { return before + [[last]] }
+  if before.is_empty() or last.is_unsafe_to_print() { return before }
+  before[..before.size - 1] + [before[before.size - 1] + [last]]
+}
+
+// What a text puts on paper, which is all of its glyphs but the spaces.
+pub spec fn ink(text: Str) -> [[Char]] { without_spaces(glyphs(chars_of(text))) }
+
+spec fn without_spaces(some_glyphs: [[Char]]) -> [[Char]] {
+  some_glyphs.filter(glyph => glyph.first() != ' ')
+}
+
+// A line that shows something, has no line break or other control character, and fits.
+pub spec fn is_line(text: Str, width: Int) -> Bool {
+  not ink(text).is_empty()
+    and width_of(text) <= width
+    and every char in chars_of(text) { not char.is_unsafe_to_print() }
+}
+
 // A paragraph with nothing to show has no lines.
 pub fn wrap(text: Str, width: Width) -> List<Text> {
   // The number of lines depends only on the characters that take up a column.
   claim result.size == line_spans(letters_of(text), width).size
 
+  // Each line is the text between two breaks, with its accents on.
+  claim every i, span in line_spans(letters_of(text), width) {
+    chars_of(result[i]) == joined(glyphs(chars_of(text))[span.start..span.end])
+  }
+
+  // **No line is too wide,** and each letter but a space is there once, in order, with its accents.
+  claim every line in result { is_line(line, width) }
+  claim result.flat_map(line => ink(line)) == ink(text)
+
   accented = accented_letters(text)
-  line_spans(letters_of(text), width).map(span => accented[span.start..span.end].join(""))
+  letters = letters_of(text)
+  spans = line_spans(letters, width)
+  spec all = glyphs(chars_of(text))
+  proof glyphs_start_with_letters(chars_of(text))
+  prove letters == chars_of(text).filter(char => columns(char) > 0)
+  lines = spans.map(span => accented[span.start..span.end].join(""))
+  prove every i, span in spans { chars_of(lines[i]) == joined(all[span.start..span.end]) } by {
+    chars_of_join(accented[span.start..span.end], all[span.start..span.end])
+  }
+
+  prove every i, span in spans {
+    is_line(lines[i], width) and ink(lines[i]) == without_spaces(all[span.start..span.end])
+  } by {
+    line_of_glyphs(lines[i], all[span.start..span.end], letters[span.start..span.end])
+  }
+
+  proof spans_keep_ink(all, letters, spans, lines, letters.size)
+  lines
 }
 
 // Typing an accent anywhere in a paragraph leaves it with as many lines as it had.
@@ -51,8 +113,15 @@ pub proof fn accent_adds_no_line(
 
 // Returns each letter, joined to the accents that follow it.
 fn accented_letters(text: Str) -> List<Text> {
+  claim result.map(letter => chars_of(letter)) == glyphs(chars_of(text))
+
   var letters = List<Text>()
+  spec var done: [Char] = []
   for char in text.chars {
+    invariant chars_of(text) == done + chars_of(_rest)
+    invariant letters.map(letter => chars_of(letter)) == glyphs(done)
+
+    spec done += [char]
     if columns(char) > 0 { letters.push("") }
     if letters.is_empty() or char.is_unsafe_to_print() { continue }
     letters[letters.size - 1].push_char(char)
@@ -68,7 +137,9 @@ spec fn total_columns(letters: [Char]) -> Int { letters.sum(letter => columns(le
 fn line_spans(letters: [Char], width: Width) -> List<Span> {
   // No line is too wide.
   claim every span in result {
-    span.start < span.end <= letters.size and total_columns(letters[span.start..span.end]) <= width
+    span.start < span.end <= letters.size
+      and letters[span.start] != ' '
+      and total_columns(letters[span.start..span.end]) <= width
   }
 
   // The lines are in order and don't overlap, and only spaces are left out.
@@ -77,8 +148,12 @@ fn line_spans(letters: [Char], width: Width) -> List<Span> {
     letter == ' ' or result.any(span => span.start <= at < span.end)
   }
 
+  claim skips_only_spaces(letters, result, letters.size)
+
   var spans = List<Span>(), start = 0
   while start < letters.size {
+    invariant start <= letters.size and skips_only_spaces(letters, spans, start)
+
     if letters[start] == ' ' {
       start += 1
     } else {
