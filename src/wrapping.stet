@@ -134,6 +134,22 @@ data Span { start: Size, end: Size }
 
 spec fn total_columns(letters: [Char]) -> Int { letters.sum(letter => columns(letter)) }
 
+spec fn ends_word(letters: [Char], at: Int) -> Bool {
+  0 < at <= letters.size and letters[at - 1] != ' ' and (at == letters.size or letters[at] == ' ')
+}
+
+// A line of the first `size` letters has room for no further word. It ends where a word does,
+// unless it's all one word, and has room for no more of that.
+spec fn is_full(letters: [Char], size: Int, width: Int) -> Bool {
+  (every end in size + 1..letters.size + 1 {
+    if ends_word(letters, end) { total_columns(letters[..end]) > width }
+  })
+    and (ends_word(letters, size)
+      or (0 <= size < letters.size
+        and total_columns(letters[..size + 1]) > width
+        and every end in 0..size { not ends_word(letters, end) }))
+}
+
 fn line_spans(letters: [Char], width: Width) -> List<Span> {
   // No line is too wide.
   claim every span in result {
@@ -149,6 +165,9 @@ fn line_spans(letters: [Char], width: Width) -> List<Span> {
   }
 
   claim skips_only_spaces(letters, result, letters.size)
+
+  // No line is shorter than it has to be, which would make its scene look long.
+  claim every span in result { is_full(letters[span.start..], span.end - span.start, width) }
 
   var spans = List<Span>(), start = 0
   while start < letters.size {
@@ -170,9 +189,21 @@ fn line_spans(letters: [Char], width: Width) -> List<Span> {
 fn first_line_size(letters: [Char], width: Width) -> Size {
   require not letters.is_empty()
   claim 0 < result <= letters.size and total_columns(letters[..result]) <= width
+  claim if letters[0] != ' ' { is_full(letters, result, width) }
 
   var used = 0, word_end: Size? = none
   for at, letter in letters {
+    invariant used == total_columns(letters[..at]) and used <= width
+    invariant if word_end is some(end) { end < at and ends_word(letters, end) }
+    invariant every end in (word_end else 0) + 1..at { not ends_word(letters, end) }
+    invariant if word_end is none and letters[0] != ' ' {
+      every i in 0..at { letters[i] != ' ' }
+    }
+
+    prove every end in at + 1..letters.size + 1 {
+      total_columns(letters[..end]) >= used + columns(letter)
+    }
+
     if at > 0 and letter == ' ' and letters[at - 1] != ' ' { word_end = at }
     if columns(letter) > width - used { return word_end else at }
     used += columns(letter)
