@@ -1,7 +1,6 @@
 // Sets a script as one long run of lines, before it's broken into pages.
-import unicode
 import ./parser { Paragraph, Script }
-import ./wrapping { Width, wrap }
+import ./wrapping { Width, indent, measure_width, width_of, wrap }
 
 // The usual screenplay measures, in columns of 12-point Courier from the left margin.
 pub table Style | indent: Size | width: Width {
@@ -71,6 +70,11 @@ fn marked_as_continued(name: Str) -> Text {
 
 // The line as it's printed. A transition is set against the right margin.
 pub fn Line.indented(self) -> Text {
-  if @style is :transition { return unicode.pad_start(@text, @style.width) }
-  " ".repeat(@style.indent) + @text
+  // **Nothing runs off the side of the page.** Only spaces are added, and accents move nothing.
+  claim if width_of(@text) <= @style.width { width_of(result) <= 60 }
+  claim result
+    == " ".repeat(if @style is :transition { 60 - width_of(@text) } else { @style.indent }) + @text
+
+  spaces = if @style is :transition { @style.width - measure_width(@text) } else { @style.indent }
+  indent(@text, spaces)
 }

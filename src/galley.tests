@@ -37,3 +37,8 @@ test "lines are indented by their style" {
     " ".repeat(59) + "O\u{301}",
   ]
 }
+
+test "marks that a terminal joins into an emoji don't move a transition" {
+  keycap = "1\u{fe0f}\u{20e3}"
+  expect lines_of("INT. A\n\n> {keycap}")[1].indented() == " ".repeat(59) + keycap
+}

@@ -92,6 +92,21 @@ pub fn wrap(text: Str, width: Width) -> List<Text> {
   lines
 }
 
+pub fn measure_width(text: Str) -> Int {
+  claim result == width_of(text)
+
+  text.char_list().sum(char => columns(char))
+}
+
+pub fn indent(text: Str, spaces: Size) -> Text {
+  claim result == " ".repeat(spaces) + text and width_of(result) == spaces + width_of(text)
+
+  margin = " ".repeat(spaces)
+  proof utf8_chars_join(margin, text)
+  proof width_of_spaces(spaces)
+  margin + text
+}
+
 // Typing an accent anywhere in a paragraph leaves it with as many lines as it had.
 pub proof fn accent_adds_no_line(
   plain: Str,

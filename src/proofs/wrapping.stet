@@ -90,3 +90,20 @@ proof fn spans_keep_ink(all: [[Char]], letters: [Char], spans: [Span], lines: [T
     prove without_spaces(all[..end]).is_empty()
   }
 }
+
+// The build works this out from Unicode's tables.
+const space_is_one_column: Bool = columns(' ') == 1
+
+proof fn width_of_spaces(count: Size) {
+  require count <= Size.max_items()
+  claim width_of(" ".repeat(count)) == count
+
+  prove space_is_one_column
+
+  if count > 0 {
+    width_of_spaces(count - 1)
+    prove " ".repeat(count) == " ".repeat(count - 1) + " "
+    utf8_chars_join(" ".repeat(count - 1), " ")
+    utf8_one(32)
+  }
+}
