@@ -1,6 +1,8 @@
 // Sets a script as one long run of lines, before it's broken into pages.
+part marks
+
 import ./parser { Paragraph, Script }
-import ./wrapping { Width, indent, measure_width, width_of, wrap }
+import ./wrapping { Width, indent, ink, is_line, measure_width, width_of, wrap }
 
 // The usual screenplay measures, in columns of 12-point Courier from the left margin.
 pub table Style | indent: Size | width: Width {
@@ -17,50 +19,96 @@ pub data Line {
   text: Text,
   scene: Size?,  // A position among the script's scenes, or none before the first heading.
 
-  // The lines of one heading, speech, transition or paragraph of action share a block number.
+  // A block is a heading, a speech, a transition or a paragraph of action. They're numbered in the
+  // script's order.
   block: Size,
 }
 
 pub data Galley {
   lines: List<Line> = [],
+  block_count: Size = 0,
 
   // For each speech's block, the name that would head a page on which it carries on.
   continued_names: Map<Size, List<Line>> = Map(),
 }
 
 pub fn Galley.of(script: Script) -> Galley {
+  // **The lines have each of the script's letters once, in order, and are rightly labeled.**
+  claim marks_on(result.lines) == script_marks(script)
+
   var galley = Galley {}
-  for paragraph in script.opening { galley.add_paragraph(paragraph, none) }
+  galley.add_paragraphs(script.opening, none)
   for position, scene in script.scenes {
-    galley.lines.append(set(:heading, scene.heading, position, galley.lines.size))
-    for paragraph in scene.paragraphs { galley.add_paragraph(paragraph, position) }
+    invariant galley.block_count == heading_block(script, position)
+    invariant marks_on(galley.lines) == marks_before_scene(script, position)
+
+    galley.add_block(set(:heading, scene.heading, position, galley.block_count))
+    galley.add_paragraphs(scene.paragraphs, position)
   }
 
   galley
 }
 
-fn Galley.add_paragraph(edit self, paragraph: Paragraph, scene: Size?) {
-  block = @lines.size
-  match paragraph {
-    :action(texts) => for text in texts { @lines.append(set(:action, text, scene, block)) }
-    :transition(text) => @lines.append(set(:transition, text, scene, block))
-    :speech(speaker, texts) => {
+fn Galley.add_paragraphs(edit self, paragraphs: [Paragraph], scene: Size?) {
+  claim @block_count == old @block_count + paragraphs.size
+  claim marks_on(@lines) == marks_on(old @lines) + body_marks(paragraphs, scene, old @block_count)
+
+  for at, paragraph in paragraphs {
+    invariant @block_count == old @block_count + at
+    invariant marks_on(@lines)
+      == marks_on(old @lines) + body_marks(paragraphs[..at], scene, old @block_count)
+
+    block = @block_count
+    if paragraph is :speech(speaker, _) {
       @continued_names[block] = set(:speaker, marked_as_continued(speaker), scene, block)
-      @lines.append(set(:speaker, speaker, scene, block))
-      for text in texts {
-        @lines.append(set(style_in_speech(text), text, scene, block))
-      }
+    }
+
+    @add_block(set_paragraph(paragraph, scene, block))
+  }
+}
+
+fn Galley.add_block(edit self, take lines: List<Line>) {
+  claim marks_on(@lines) == marks_on(old @lines) + marks_on(old lines)
+
+  @lines.append(lines)
+  @block_count += 1
+}
+
+fn set_paragraph(paragraph: Paragraph, scene: Size?, block: Size) -> List<Line> {
+  claim marks_on(result) == paragraph_marks(paragraph, scene, block)
+
+  var lines = List<Line>()
+  match paragraph {
+    :action(texts) => for text in texts { lines.append(set(:action, text, scene, block)) }
+    :transition(text) => lines = set(:transition, text, scene, block)
+    :speech(speaker, texts) => {
+      lines = set(:speaker, speaker, scene, block)
+      for text in texts { lines.append(set(style_in_speech(text), text, scene, block)) }
     }
   }
+
+  lines
 }
 
 // A line such as "(low) Come here (now)" is dialogue, since its first bracket closes early.
 fn style_in_speech(text: Str) -> Style {
+  claim result == spoken_style(text)
+
   if text.starts_with("(") and text.find(')') == text.size - 1 { :parenthetical } else { :dialogue }
 }
 
 fn set(style: Style, text: Str, scene: Size?, block: Size) -> List<Line> {
-  wrap(text, style.width).map(part => Line { style, text: part, scene, block })
+  claim result.map(line => line.text) == wrap(text, style.width)
+  claim every line in result {
+    line.style == style and line.scene == scene and line.block == block
+  }
+
+  claim marks_on(result) == marks(text, style, scene, block)
+
+  parts = wrap(text, style.width)
+  lines = parts.map(part => Line { style, text: part, scene, block })
+  proof marks_of_run(lines, parts, style, scene, block)
+  lines
 }
 
 fn marked_as_continued(name: Str) -> Text {

@@ -21,10 +21,10 @@ test "lines know their scene and their block" {
     (:heading, 0, 1),
     (:action, 0, 2),
     (:action, 0, 2),
-    (:speaker, 0, 4),
-    (:parenthetical, 0, 4),
-    (:dialogue, 0, 4),
-    (:heading, 1, 7),
+    (:speaker, 0, 3),
+    (:parenthetical, 0, 3),
+    (:dialogue, 0, 3),
+    (:heading, 1, 4),
   ]
 }
 

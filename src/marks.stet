@@ -1,0 +1,69 @@
+// What claims compare a layout with: a script's letters, each with the labels that it should have.
+// None of this depends on where lines or pages break.
+part of galley
+
+// A letter other than a space, with its accents.
+pub spec data Mark { glyph: [Char], style: Style, scene: Int?, block: Int }
+
+spec fn marks(text: Str, style: Style, scene: Int?, block: Int) -> [Mark] {
+  ink(text).map(glyph => Mark { glyph, style, scene, block })
+}
+
+// The marks that lines have, going by their own labels.
+pub spec fn marks_on(lines: [Line]) -> [Mark] {
+  lines.flat_map(line => marks(line.text, line.style, line.scene, line.block))
+}
+
+// The marks that a script should have, going by where each letter is in it.
+pub spec fn script_marks(script: Script) -> [Mark] {
+  marks_before_scene(script, script.scenes.size)
+}
+
+spec fn marks_before_scene(script: Script, position: Int) -> [Mark] {
+  scene = script.scenes.get(position - 1) else return body_marks(script.opening, none, 0)
+  block = heading_block(script, position - 1)
+  marks_before_scene(script, position - 1)
+    + marks(scene.heading, :heading, position - 1, block)
+    + body_marks(scene.paragraphs, position - 1, block + 1)
+}
+
+spec fn heading_block(script: Script, position: Int) -> Int {
+  script.opening.size + script.scenes.first_items(position).sum(scene => 1 + scene.paragraphs.size)
+}
+
+spec fn body_marks(paragraphs: [Paragraph], scene: Int?, first_block: Int) -> [Mark] {
+  last = paragraphs.last() else return []
+  rest = paragraphs[..paragraphs.size - 1]
+  body_marks(rest, scene, first_block) + paragraph_marks(last, scene, first_block + rest.size)
+}
+
+spec fn paragraph_marks(paragraph: Paragraph, scene: Int?, block: Int) -> [Mark] {
+  match paragraph {
+    :action(texts) => texts.flat_map(text => marks(text, :action, scene, block))
+    :transition(text) => marks(text, :transition, scene, block)
+    :speech(speaker, texts) => marks(speaker, :speaker, scene, block)
+      + texts.flat_map(text => marks(text, spoken_style(text), scene, block))
+  }
+}
+
+// A parenthetical opens with a bracket, and has just one that closes, at its end.
+spec fn spoken_style(text: Str) -> Style {
+  is_bracketed = text.get(0) == '('
+    and every at, byte in text.bytes { (byte == ')') == (at == text.size - 1) }
+
+  if is_bracketed { :parenthetical } else { :dialogue }
+}
+
+proof fn marks_of_run(lines: [Line], texts: [Text], style: Style, scene: Int?, block: Int) {
+  require lines.map(line => line.text) == texts
+  require every line in lines {
+    line.style == style and line.scene == scene and line.block == block
+  }
+
+  claim marks_on(lines)
+    == texts.flat_map(text => ink(text)).map(glyph => Mark { glyph, style, scene, block })
+
+  if not lines.is_empty() {
+    marks_of_run(lines[..lines.size - 1], texts[..lines.size - 1], style, scene, block)
+  }
+}
