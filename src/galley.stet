@@ -1,8 +1,8 @@
 // Sets a script as one long run of lines, before it's broken into pages.
-part marks
+part blocks, marks
 
 import ./parser { Paragraph, Script }
-import ./wrapping { Width, indent, ink, is_line, measure_width, width_of, wrap }
+import ./wrapping { Width, indent, ink, ink_adds_up, is_line, measure_width, width_of, wrap }
 
 // The usual screenplay measures, in columns of 12-point Courier from the left margin.
 pub table Style | indent: Size | width: Width {
@@ -24,13 +24,25 @@ pub data Line {
   block: Size,
 }
 
-pub data Galley {
-  lines: List<Line> = [],
+pub type Galley {
+  pub readonly lines: List<Line> = [],
   block_count: Size = 0,
 
   // For each speech's block, the name that would head a page on which it carries on.
-  continued_names: Map<Size, List<Line>> = Map(),
+  pub readonly continued_names: Map<Size, List<Line>> = Map(),
 }
+  claim every line in @lines { line.fits() and line.block < @block_count }
+  claim every at in 1..@lines.size { may_follow(@lines[at - 1], @lines[at]) }
+
+  // Each speech can carry on, in its own scene and under its own speaker's name.
+  claim every line in @lines {
+    if line.is_spoken() {
+      @continued_names.get(line.block) is some(name) and are_names_for(name, line.scene, line.block)
+    }
+  }
+  claim every block, name in @continued_names {
+    block < @block_count and repeats(name, speaker_of(@lines, block))
+  }
 
 pub fn Galley.of(script: Script) -> Galley {
   // **The lines have each of the script's letters once, in order, and are rightly labeled.**
@@ -42,7 +54,7 @@ pub fn Galley.of(script: Script) -> Galley {
     invariant galley.block_count == heading_block(script, position)
     invariant marks_on(galley.lines) == marks_before_scene(script, position)
 
-    galley.add_block(set(:heading, scene.heading, position, galley.block_count))
+    galley.add_block(set(:heading, scene.heading, position, galley.block_count), none, position)
     galley.add_paragraphs(scene.paragraphs, position)
   }
 
@@ -59,23 +71,46 @@ fn Galley.add_paragraphs(edit self, paragraphs: [Paragraph], scene: Size?) {
       == marks_on(old @lines) + body_marks(paragraphs[..at], scene, old @block_count)
 
     block = @block_count
-    if paragraph is :speech(speaker, _) {
-      @continued_names[block] = set(:speaker, marked_as_continued(speaker), scene, block)
+    name = if paragraph is :speech(speaker, _) {
+      set(:speaker, marked_as_continued(speaker), scene, block)
+    } else {
+      none
     }
 
-    @add_block(set_paragraph(paragraph, scene, block))
+    @add_block(set_paragraph(paragraph, scene, block), name, scene)
   }
 }
 
-fn Galley.add_block(edit self, take lines: List<Line>) {
-  claim marks_on(@lines) == marks_on(old @lines) + marks_on(old lines)
+fn Galley.add_block(
+  edit self,
+  take lines: List<Line>,
+  take continued_name: List<Line>?,
+  scene: Size?,
+) {
+  proved require is_block(lines, scene, @block_count)
+  proved require match continued_name {
+    some(name) =>
+      are_names_for(name, scene, @block_count) and repeats(name, speaker_of(lines, @block_count))
+    none => every line in lines { not line.is_spoken() }
+  }
 
+  claim marks_on(@lines) == marks_on(old @lines) + marks_on(old lines)
+  claim @block_count == old @block_count + 1
+
+  prove speaker_of(@lines, @block_count).is_empty()
+  prove every block, _ in @continued_names { speaker_of(lines, block).is_empty() }
+  if take continued_name is some(name) { @continued_names[@block_count] = name }
   @lines.append(lines)
   @block_count += 1
 }
 
 fn set_paragraph(paragraph: Paragraph, scene: Size?, block: Size) -> List<Line> {
   claim marks_on(result) == paragraph_marks(paragraph, scene, block)
+  claim is_block(result, scene, block)
+  claim match paragraph {
+    :speech(speaker, _) => ink_on(speaker_of(result, block)) == ink(speaker)
+    :action(_) | :transition(_) => every line in result { not line.is_spoken() }
+  }
 
   var lines = List<Line>()
   match paragraph {
@@ -104,6 +139,7 @@ fn set(style: Style, text: Str, scene: Size?, block: Size) -> List<Line> {
   }
 
   claim marks_on(result) == marks(text, style, scene, block)
+  claim is_block(result, scene, block) and ink_on(result) == ink(text)
 
   parts = wrap(text, style.width)
   lines = parts.map(part => Line { style, text: part, scene, block })
@@ -112,8 +148,13 @@ fn set(style: Style, text: Str, scene: Size?, block: Size) -> List<Line> {
 }
 
 fn marked_as_continued(name: Str) -> Text {
+  claim ink(result) == ink(name) or ink(result) == ink(name) + ink(" (CONT'D)")
+
   is_marked = ["(CONT'D)", "(CONT’D)"].any(mark => name.upper_ascii().contains(mark))
-  if is_marked { name } else { "{name} (CONT'D)" }
+  if is_marked { return name }
+  marked = "{name} (CONT'D)"
+  proof ink_adds_up(name, " (CONT'D)", marked)
+  marked
 }
 
 // The line as it's printed. A transition is set against the right margin.

@@ -60,6 +60,7 @@ proof fn marks_of_run(lines: [Line], texts: [Text], style: Style, scene: Int?, b
     line.style == style and line.scene == scene and line.block == block
   }
 
+  claim ink_on(lines) == texts.flat_map(text => ink(text))
   claim marks_on(lines)
     == texts.flat_map(text => ink(text)).map(glyph => Mark { glyph, style, scene, block })
 

@@ -107,3 +107,23 @@ proof fn width_of_spaces(count: Size) {
     utf8_one(32)
   }
 }
+
+proof fn glyphs_add_up(first: [Char], second: [Char]) {
+  require second.first() is some(char) and columns(char) > 0
+  claim glyphs(first + second) == glyphs(first) + glyphs(second) and not glyphs(second).is_empty()
+
+  rest = second[..second.size - 1]
+  prove (first + second)[..first.size + rest.size] == first + rest
+  if not rest.is_empty() { glyphs_add_up(first, rest) }
+}
+
+pub proof fn ink_adds_up(first: Str, second: Str, both: Str) {
+  require second.starts_with(" "), both == first + second
+  claim ink(both) == ink(first) + ink(second)
+
+  prove space_is_one_column
+
+  utf8_chars_join(first, second)
+  prove chars_of(both) == chars_of(first) + chars_of(second)
+  glyphs_add_up(chars_of(first), chars_of(second))
+}

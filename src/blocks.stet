@@ -1,0 +1,33 @@
+// The terms in which Galley's claims describe its lines and blocks.
+part of galley
+
+pub spec fn Line.fits(self) -> Bool { is_line(@text, @style.width) }
+pub spec fn Line.is_spoken(self) -> Bool { @style is :dialogue | :parenthetical }
+pub spec fn Line.is_heading_or_name(self) -> Bool { @style is :heading | :speaker }
+
+// A block stays in one scene, and a heading or a name comes only at its top.
+spec fn may_follow(above: Line, below: Line) -> Bool {
+  above.block != below.block
+    or (above.scene == below.scene
+      and (above.is_heading_or_name() or not below.is_heading_or_name()))
+}
+
+pub spec fn are_names_for(lines: [Line], scene: Size?, block: Size) -> Bool {
+  is_block(lines, scene, block) and every line in lines { line.style is :speaker }
+}
+
+spec fn is_block(lines: [Line], scene: Size?, block: Size) -> Bool {
+  (every line in lines { line.fits() and line.scene == scene and line.block == block })
+    and every at in 1..lines.size { may_follow(lines[at - 1], lines[at]) }
+}
+
+spec fn speaker_of(lines: [Line], block: Size) -> [Line] {
+  lines.filter(line => line.block == block and line.style is :speaker)
+}
+
+spec fn ink_on(lines: [Line]) -> [[Char]] { lines.flat_map(line => ink(line.text)) }
+
+// The name is the same, and may have gained its mark.
+spec fn repeats(continued: [Line], name: [Line]) -> Bool {
+  ink_on(continued) == ink_on(name) or ink_on(continued) == ink_on(name) + ink(" (CONT'D)")
+}
