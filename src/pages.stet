@@ -20,7 +20,7 @@ pub data Page { start: Size, end: Size, rows: List<Row> }
 // What has to stay together, from the top of a page in this scene, is taller than a page.
 pub data TooTall { scene: Size? }
 
-spec fn written_lines(rows: [Row]) -> [Line] {
+pub spec fn written_lines(rows: [Row]) -> [Line] {
   rows.filter_map(row => if row is :written(line) { line } else { none })
 }
 
@@ -30,6 +30,47 @@ spec fn strands(lines: [Line], at: Int) -> Bool {
   0 < at < lines.size
     and ((lines[at - 1].style is :heading and lines[at - 1].scene == lines[at].scene)
       or (lines[at - 1].style is :speaker and lines[at - 1].block == lines[at].block))
+}
+
+// Whether a page that ended before lines[at] would end in the middle of a speech.
+spec fn runs_over(lines: [Line], at: Int) -> Bool {
+  lines.get(at - 1) is some(above)
+    and lines.get(at) is some(below)
+    and above.block == below.block
+    and below.is_spoken()
+}
+
+// A speech that runs over has (MORE) at the foot of one page, and its name at the top of the next.
+// Both count toward its scene.
+pub spec fn page_rows(galley: Galley, start: Int, end: Int) -> [Row] {
+  var rows: [Row] = []
+  if runs_over(galley.lines, start) {
+    rows += (galley.continued_names.get(galley.lines[start].block) else []).map(
+      line => Row.added(line)
+    )
+  }
+
+  rows += spaced(galley.lines, start, end)
+  if runs_over(galley.lines, end) {
+    rows += [:added(Line { ..galley.lines[end - 1], style: :speaker, text: "(MORE)" })]
+  }
+
+  rows
+}
+
+// Each block but the first has one blank above it, which counts toward that block's scene.
+spec fn spaced(lines: [Line], start: Int, end: Int) -> [Row] {
+  if not (0 <= start < end <= lines.size) { return [] }
+  last = lines[end - 1]
+  starts_block = end - 1 > start and lines[end - 2].block != last.block
+  spaced(lines, start, end - 1)
+    + (if starts_block { [:blank(last.scene)] } else { [] })
+    + [:written(last)]
+}
+
+// No scene is charged for a page that has none of its words.
+spec fn charges_fairly(rows: [Row]) -> Bool {
+  every row in rows { written_lines(rows).any(line => line.scene == row.scene()) }
 }
 
 pub fn paginate(galley: Galley, height: Size) -> List<Page> {
@@ -44,6 +85,13 @@ pub fn paginate(galley: Galley, height: Size) -> List<Page> {
       page.rows.size <= height
         and page.start < page.end <= galley.lines.size
         and written_lines(page.rows) == galley.lines[page.start..page.end]
+    }
+  }
+
+  // Blank rows, (MORE) and (CONT'D) are added just where they're due, and to the right scene.
+  claim if succeeds {
+    every page in result {
+      page.rows == page_rows(galley, page.start, page.end) and charges_fairly(page.rows)
     }
   }
 
@@ -130,6 +178,8 @@ fn leaves_lone_line(lines: [Line], at: Size) -> Bool {
 fn rows_between(galley: Galley, start: Size, end: Size) -> List<Row> {
   require start < end <= galley.lines.size
   claim written_lines(result) == galley.lines[start..end] and result.size >= end - start
+  claim result == page_rows(galley, start, end)
+  claim charges_fairly(result)
 
   var rows = List<Row>()
   if splits_speech(galley.lines, start) {
@@ -138,7 +188,16 @@ fn rows_between(galley: Galley, start: Size, end: Size) -> List<Row> {
     for line in name { rows.push(:added(line)) }
   }
 
+  spec name_rows = rows
+  prove written_lines(name_rows).is_empty()
+  prove every row in name_rows { row.scene() == galley.lines[start].scene }
   for at in start..end {
+    invariant rows == name_rows + spaced(galley.lines, start, at)
+    invariant written_lines(rows) == galley.lines[start..at] and rows.size >= at - start
+    invariant every row in rows {
+      any i in start..end { galley.lines[i].scene == row.scene() }
+    }
+
     line = galley.lines[at]
     if at > start and galley.lines[at - 1].block != line.block { rows.push(:blank(line.scene)) }
     rows.push(:written(line))
