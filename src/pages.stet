@@ -1,4 +1,6 @@
 // Breaks a galley into pages.
+part proofs/pages
+
 import ./galley { Galley, Line }
 
 // A page of A4 at six lines to the inch, less its margins.
@@ -30,6 +32,15 @@ spec fn strands(lines: [Line], at: Int) -> Bool {
   0 < at < lines.size
     and ((lines[at - 1].style is :heading and lines[at - 1].scene == lines[at].scene)
       or (lines[at - 1].style is :speaker and lines[at - 1].block == lines[at].block))
+}
+
+// The heading of an empty scene has nothing to be parted from, and nor has a name with no words.
+// Even so, one ends a page only at the end of the script, or if the page is all headings and names.
+spec fn ends_well(lines: [Line], start: Int, end: Int) -> Bool {
+  0 <= start < end <= lines.size
+    and (end == lines.size
+      or not lines[end - 1].is_heading_or_name()
+      or every at in start..end { lines[at].is_heading_or_name() })
 }
 
 // Whether a page that ended before lines[at] would end in the middle of a speech.
@@ -76,7 +87,9 @@ spec fn charges_fairly(rows: [Row]) -> Bool {
 pub fn paginate(galley: Galley, height: Size) -> List<Page> {
   // **A heading or a name is never stranded at the foot of a page.**
   claim if succeeds {
-    every page in result { not strands(galley.lines, page.end) }
+    every page in result {
+      not strands(galley.lines, page.end) and ends_well(galley.lines, page.start, page.end)
+    }
   }
 
   // Nothing runs off the page, and each page prints just its own lines, of which it has some.
@@ -119,25 +132,46 @@ fn page_end(galley: Galley, start: Size, height: Size) -> Size? {
   claim if result is some(end) {
     start < end <= galley.lines.size
       and not strands(galley.lines, end)
-      and rows_between(galley, start, end).size <= height
+      and ends_well(galley.lines, start, end)
+      and page_rows(galley, start, end).size <= height
   }
 
   // It gives up only if every break within `height` lines would strand something or overfill the
   // page.
   claim if result is none {
     every end in start + 1..min(start + height, galley.lines.size) + 1 {
-      strands(galley.lines, end) or rows_between(galley, start, end).size > height
+      strands(galley.lines, end) or page_rows(galley, start, end).size > height
     }
   }
 
   var last_resort: Size? = none
   for end in reverse start + 1..min(start + height, galley.lines.size) + 1 {
+    invariant if last_resort is some(poor) {
+      start < poor <= min(start + height, galley.lines.size)
+        and page_rows(galley, start, poor).size <= height
+        and not strands(galley.lines, poor)
+    }
+
+    invariant every later in end..min(start + height, galley.lines.size) + 1 {
+      page_rows(galley, start, later).size > height
+        or break_before(galley.lines, later) is not :good
+    }
+
     if rows_between(galley, start, end).size > height { continue }
     match break_before(galley.lines, end) {
-      :good => return end
+      :good => {
+        prove ends_well(galley.lines, start, end)
+        return end
+      }
       :poor => if last_resort is none { last_resort = end }
       :forbidden => {}
     }
+  }
+
+  prove every end in start + 1..min(start + height, galley.lines.size) + 1 {
+    page_rows(galley, start, end).size > height or ends_well(galley.lines, start, end)
+  } by {
+    no_good_break(galley, start, end, height)
   }
 
   last_resort

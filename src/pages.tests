@@ -41,6 +41,10 @@ test "an empty scene's heading ends a page only if nothing else can" {
   expect laid_out("INT. A\nINT. B\nINT. C\nINT. D", 5) == ["INT. A//INT. B//INT. C", "INT. D"]
 }
 
+test "a name whose speech has nothing to print is moved down too" {
+  expect laid_out("INT. A\n\na\n\nADE\n\u{200b}\n\nb", each(5, 6)) == ["INT. A//a", "ADE//b"]
+}
+
 test "a heading that leaves no room for its scene is refused" {
   expect laid_out("INT. A\n\na\n\nINT. {"x".repeat(200)}\n\nb", 6) fails TooTall { scene: 1 }
 }
