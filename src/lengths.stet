@@ -11,12 +11,8 @@ pub fn measure(scenes: [Scene], laid_out: [Page]) -> List<SceneLength> {
   // **Every scene counts as at least one eighth.**
   claim every length in result { length.eighths >= 1 }
 
-  // A scene is as long as its own rows, on however many pages.
   claim every position, length in result {
-    length.number == scenes[position].number
-      and length.estimate == scenes[position].estimate
-      and length.lines == rows_in_scene(laid_out, position)
-      and length.eighths == to_eighths(length.lines)
+    is_length_of(length, scenes[position], position, laid_out)
   }
 
   counts = count_rows(laid_out, scenes.size)
@@ -25,6 +21,20 @@ pub fn measure(scenes: [Scene], laid_out: [Page]) -> List<SceneLength> {
     lines = counts[position]
     SceneLength { number, heading, lines, eighths: to_eighths(lines), estimate }
   })
+}
+
+// A scene is as long as its own rows, on however many pages, to the nearest seven but never none.
+pub spec fn is_length_of(
+  length: SceneLength,
+  scene: Scene,
+  position: Int,
+  laid_out: [Page],
+) -> Bool {
+  length.number == scene.number
+    and length.heading == scene.heading
+    and length.estimate == scene.estimate
+    and length.lines == rows_in_scene(laid_out, position)
+    and length.eighths == max(1, (length.lines + 3) / 7)
 }
 
 spec fn rows_in_scene(laid_out: [Page], position: Int) -> Int {

@@ -3,9 +3,7 @@ import cli
 import io
 import system
 import ./days
-import ./galley { Galley }
-import ./lengths { SceneLength }
-import ./pages { Page }
+import ./layout { lay_out }
 import ./parser
 import ./problem { Problem }
 import ./report
@@ -34,36 +32,21 @@ fn read_with<T: Owned>(file: cli.File, interpret: fn(Str) -> T fails Problem) ->
   interpret(text) catch e { fail Problem { message: "{file}: {e.message}" } }
 }
 
-data Layout { pages: List<Page>, scenes: List<SceneLength> }
-
-fn lay_out(text: Str) -> Layout {
-  script = parser.read_script(text)
-  laid_out = pages.paginate(Galley.of(script), pages.lines_per_page) catch e {
-    line = if e.scene is some(position) { script.scenes[position].line } else { 1 }
-    fail Problem.at(
-      line,
-      "a heading or a name in this scene leaves no room on the page for what follows it",
-    )
-  }
-
-  Layout { scenes: lengths.measure(script.scenes, laid_out), pages: laid_out }
-}
-
 fn run(options: Options) -> Exit {
-  layout = read_with(options.script, text => lay_out(text))
+  laid_out = read_with(options.script, text => lay_out(parser.read_script(text)))
   if options.pages {
-    io.write_stdout(report.printed_pages(layout.pages))
+    io.write_stdout(report.printed_pages(laid_out.pages))
     return :ok
   }
 
-  scene_table = report.scene_table(layout.scenes)
+  scene_table = report.scene_table(laid_out.scenes)
   file = options.schedule else {
     io.write_stdout(scene_table)
     return :ok
   }
 
-  shoot = read_with(file, text => days.add_up(schedule.read_schedule(text), layout.scenes))
-  io.write_stdout("{scene_table}\n{report.day_table(shoot, layout.scenes)}")
+  shoot = read_with(file, text => days.add_up(schedule.read_schedule(text), laid_out.scenes))
+  io.write_stdout("{scene_table}\n{report.day_table(shoot, laid_out.scenes)}")
   if shoot.any(day => day.verdict().is_over) { :day_is_over } else { :ok }
 }
 

@@ -1,7 +1,8 @@
 // Breaks a galley into pages.
 part proofs/pages
 
-import ./galley { Galley, Line }
+import ./galley { Galley, Line, Style }
+import ./wrapping { is_line, wrap }
 
 // A page of A4 at six lines to the inch, less its margins.
 pub const lines_per_page = 56
@@ -13,6 +14,13 @@ pub fn Row.scene(self) -> Size? {
   match self {
     :written(line) | :added(line) => line.scene
     :blank(scene) => scene
+  }
+}
+
+pub spec fn Row.fits(self) -> Bool {
+  match self {
+    :written(line) | :added(line) => line.fits()
+    :blank(_) => true
   }
 }
 
@@ -96,6 +104,7 @@ pub fn paginate(galley: Galley, height: Size) -> List<Page> {
   claim if succeeds {
     every page in result {
       page.rows.size <= height
+        and (every row in page.rows { row.fits() })
         and page.start < page.end <= galley.lines.size
         and written_lines(page.rows) == galley.lines[page.start..page.end]
     }
@@ -214,6 +223,7 @@ fn rows_between(galley: Galley, start: Size, end: Size) -> List<Row> {
   claim written_lines(result) == galley.lines[start..end] and result.size >= end - start
   claim result == page_rows(galley, start, end)
   claim charges_fairly(result)
+  claim every row in result { row.fits() }
 
   var rows = List<Row>()
   if splits_speech(galley.lines, start) {
@@ -238,6 +248,7 @@ fn rows_between(galley: Galley, start: Size, end: Size) -> List<Row> {
   }
 
   if splits_speech(galley.lines, end) {
+    proof more_fits()
     rows.push(:added(Line { ..galley.lines[end], style: :speaker, text: "(MORE)" }))
   }
 

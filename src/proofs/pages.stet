@@ -20,3 +20,11 @@ proof fn no_good_break(galley: Galley, start: Size, end: Size, height: Size) {
     no_good_break(galley, start, end - 1, height)
   }
 }
+
+const more_is_one_line: Bool = wrap("(MORE)", Style.speaker.width) == ["(MORE)"]
+
+proof fn more_fits() {
+  claim is_line("(MORE)", Style.speaker.width)
+
+  prove more_is_one_line
+}
