@@ -106,6 +106,18 @@ pub fn DayLength.verdict(self) -> Verdict {
 
 // The numbers of the scenes that no day shoots, in the script's order.
 pub fn unscheduled(days: [DayLength], scenes: [SceneLength]) -> List<Text> {
-  scheduled = Set.of(days.flat_map(day => day.scenes.map(scene => scene.number)))
+  claim result == scenes.map(scene => scene.number).filter(number => {
+    not days.any(day => day.scenes.any(scene => scene.number == number))
+  })
+
+  numbers = days.flat_map(day => day.scenes.map(scene => scene.number))
+  scheduled = Set.of(numbers)
+  prove every scene in scenes {
+    scheduled.has(scene.number)
+      == days.any(day => day.scenes.any(shot => shot.number == scene.number))
+  } by {
+    is_listed(days, scene.number)
+  }
+
   scenes.map(scene => scene.number).filter(number => not scheduled.has(number))
 }

@@ -1,6 +1,14 @@
 // Lengths in eighths of a page, which crews write as 3/8, 2 or 2 4/8, and never as a half.
 
+pub spec fn written(eighths: Int) -> [u8] {
+  fraction = signed_decimal(eighths % 8) + "/8"
+  if 0 < eighths < 8 { return fraction }
+  signed_decimal(eighths / 8) + if eighths % 8 == 0 { [] } else { [' '] + fraction }
+}
+
 pub fn format(eighths: Size) -> Text {
+  claim result == written(eighths)
+
   pages = eighths / 8
   rest = eighths % 8
   if rest == 0 { "{pages}" } else if pages == 0 { "{rest}/8" } else { "{pages} {rest}/8" }

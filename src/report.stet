@@ -1,12 +1,22 @@
 // The tables and pages that the command prints.
+part cells
+
 import unicode
 import ./days { DayLength }
-import ./eighths
+import ./eighths { written }
 import ./galley { Style }
 import ./lengths { SceneLength }
 import ./pages { Page }
 
-pub fn scene_table(scenes: [SceneLength]) -> Text {
+pub fn scene_table(scenes: [SceneLength]) -> Text { lined_up(scene_rows(scenes)) }
+
+fn scene_rows(scenes: [SceneLength]) -> List<List<Text>> {
+  claim result.size == scenes.size + 2
+    and every at, scene in scenes { shows_scene(result[at + 1], scene) }
+
+  // **The last row is exactly the sum of the scenes.**
+  claim shows_total(result[scenes.size + 1], scenes)
+
   var rows: List<List<Text>> = [["Scene", "Lines", "Old", "New", "Change", "Heading"]]
   for scene in scenes {
     rows.push(
@@ -16,10 +26,20 @@ pub fn scene_table(scenes: [SceneLength]) -> Text {
 
   total = comparison(scenes.sum(scene => scene.estimate), scenes.sum(scene => scene.eighths))
   rows.push(["Total", "{scenes.sum(scene => scene.lines)}"] + total)
-  unicode.format_table(rows, [:left, :right, :right, :right, :right])
+  rows
 }
 
 pub fn day_table(shoot: [DayLength], scenes: [SceneLength]) -> Text {
+  var text = "{lined_up(day_rows(shoot))}\n{summary(shoot)}\n"
+  left_out = days.unscheduled(shoot, scenes)
+  if not left_out.is_empty() { text.add("Scenes not scheduled: {left_out.join(" ")}\n") }
+  text
+}
+
+fn day_rows(shoot: [DayLength]) -> List<List<Text>> {
+  // **A day's row shows the sum of the scenes that it lists, and is flagged just if that's over.**
+  claim result.size == shoot.size + 1 and every at, day in shoot { shows_day(result[at + 1], day) }
+
   var rows: List<List<Text>> = [["Day", "Allowance", "Old", "New", "Change", "Verdict", "Scenes"]]
   for day in shoot {
     var row: List<Text> = [day.name, eighths.format(day.allowance)]
@@ -29,19 +49,30 @@ pub fn day_table(shoot: [DayLength], scenes: [SceneLength]) -> Text {
     rows.push(row)
   }
 
-  var text = unicode.format_table(rows, [:left, :right, :right, :right, :right])
+  rows
+}
+
+fn lined_up(rows: [List<Text>]) -> Text {
+  unicode.format_table(rows, [:left, :right, :right, :right, :right])
+}
+
+fn summary(shoot: [DayLength]) -> Text {
+  spec over_count = shoot.count(day => day.eighths > day.allowance)
+  spec missed_count = shoot.count(day => day.estimate <= day.allowance < day.eighths)
+  claim result
+    == "Days over their allowance: {over_count} of {shoot.size}."
+      + if over_count == 0 { "" } else { " The old estimate missed {missed_count}." }
+
   over = shoot.count(day => day.verdict().is_over)
   surprises = shoot.count(day => day.verdict() is :now_over)
-  text.add("\nDays over their allowance: {over} of {shoot.size}.")
+  var text = "Days over their allowance: {over} of {shoot.size}."
   if over > 0 { text.add(" The old estimate missed {surprises}.") }
-  text.add("\n")
-
-  left_out = days.unscheduled(shoot, scenes)
-  if not left_out.is_empty() { text.add("Scenes not scheduled: {left_out.join(" ")}\n") }
   text
 }
 
 fn verdict_cell(day: DayLength) -> Text {
+  claim result == verdict_for(day.allowance, day.estimate, day.eighths)
+
   verdict = day.verdict()
   if not verdict.is_over { return verdict.label }
   "{verdict.label} by {eighths.format(day.eighths - day.allowance)}"
@@ -49,6 +80,8 @@ fn verdict_cell(day: DayLength) -> Text {
 
 // The cells under Old, New and Change.
 fn comparison(estimate: Size, measured: Size) -> List<Text> {
+  claim compares(result, estimate, measured)
+
   sign = if measured > estimate { "+" } else if measured < estimate { "-" } else { "" }
   change = sign + eighths.format((measured - estimate).abs())
   [eighths.format(estimate), eighths.format(measured), change]

@@ -27,3 +27,10 @@ proof fn one_more(
 
   if not scenes.is_empty() { one_more(scenes[..scenes.size - 1], numbers, added, measure) }
 }
+
+proof fn is_listed(days: [DayLength], number: Text) {
+  claim days.flat_map(day => day.scenes.map(scene => scene.number)).has(number)
+    == days.any(day => day.scenes.any(scene => scene.number == number))
+
+  if not days.is_empty() { is_listed(days[..days.size - 1], number) }
+}
