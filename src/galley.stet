@@ -157,12 +157,16 @@ fn marked_as_continued(name: Str) -> Text {
   marked
 }
 
+pub spec fn Line.as_printed(self) -> [u8] {
+  repeated_byte(' ', if @style is :transition { 60 - width_of(@text) } else { @style.indent })
+    + @text
+}
+
 // The line as it's printed. A transition is set against the right margin.
 pub fn Line.indented(self) -> Text {
   // **Nothing runs off the side of the page.** Only spaces are added, and accents move nothing.
   claim if width_of(@text) <= @style.width { width_of(result) <= 60 }
-  claim result
-    == " ".repeat(if @style is :transition { 60 - width_of(@text) } else { @style.indent }) + @text
+  claim result == @as_printed()
 
   spaces = if @style is :transition { @style.width - measure_width(@text) } else { @style.indent }
   indent(@text, spaces)

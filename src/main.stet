@@ -33,6 +33,33 @@ fn read_with<T: Owned>(file: cli.File, interpret: fn(Str) -> T fails Problem) ->
 }
 
 fn run(options: Options) -> Exit {
+  // What's printed is the report on the script that was laid out, and on the days added up from it.
+  claim if succeeds {
+    any lay_out(_) returned layout {
+      if options.pages {
+        io.printed() == report.printed_pages(layout.pages)
+      } else if options.schedule is none {
+        io.printed() == report.scene_table(layout.scenes)
+      } else {
+        any days.add_up(_, scenes) returned lengths {
+          scenes == layout.scenes
+            and io.printed() == "{report.scene_table(scenes)}\n{report.day_table(lengths, scenes)}"
+        }
+      }
+    }
+  }
+
+  // **The exit code is 1 if any day is over its allowance, and otherwise 0.**
+  claim if succeeds {
+    result.code <= 1
+      and (result.code == 1) == any days.add_up(_, _) returned lengths {
+        lengths.any(day => day.eighths > day.allowance)
+      }
+  }
+
+  // Nothing is printed for input that's refused.
+  claim if fails Problem(_) { io.write_stdout never called }
+
   laid_out = read_with(options.script, text => lay_out(parser.read_script(text)))
   if options.pages {
     io.write_stdout(report.printed_pages(laid_out.pages))
@@ -51,6 +78,9 @@ fn run(options: Options) -> Exit {
 }
 
 fn main() -> u8 {
+  claim every run(_) returned outcome { result == outcome.code }
+  claim if run failed _ { result == 2 or result == 3 }
+
   options = cli.read<Options>("eighths") catch e { return cli.report(e) }
   exit = run(options) catch e {
     return match e {

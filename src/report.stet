@@ -6,7 +6,7 @@ import ./days { DayLength }
 import ./eighths { written }
 import ./galley { Style }
 import ./lengths { SceneLength }
-import ./pages { Page }
+import ./pages { Page, Row }
 
 pub fn scene_table(scenes: [SceneLength]) -> Text { lined_up(scene_rows(scenes)) }
 
@@ -92,10 +92,27 @@ pub fn printed_pages(laid_out: [Page]) -> Text {
   for index, page in laid_out {
     if index > 0 { text.add("\n") }
     text.add(unicode.center(" page {index + 1} ", Style.action.width, '-') + "\n")
-    for row in page.rows {
-      if row is :written(line) | :added(line) { text.add(line.indented()) }
-      text.add("\n")
-    }
+    text.add(printed_rows(page.rows))
+  }
+
+  text
+}
+
+spec fn as_printed(row: Row) -> [u8] {
+  match row {
+    :written(line) | :added(line) => line.as_printed() + "\n"
+    :blank(_) => "\n"
+  }
+}
+
+fn printed_rows(rows: [Row]) -> Text {
+  // Each row that's counted is printed, on a line of its own.
+  claim result == rows.flat_map(row => as_printed(row))
+
+  var text = ""
+  for row in rows {
+    if row is :written(line) | :added(line) { text.add(line.indented()) }
+    text.add("\n")
   }
 
   text
