@@ -174,3 +174,38 @@ test "a drawn shoot's totals, verdicts and exit code are the model's" (seed: u64
       == CommandResult { exit_code, stdout: "{scene_table}\n{day_table}" }
   })
 }
+
+// Fountain's marks, and characters that print nothing, which a careless script has in any order.
+table Scrap     | text: Str {
+  line_break    | "\n"
+  blank_line    | "\r\n\r\n"
+  heading       | "\nINT. "
+  forced        | "\n\n."
+  name          | "\n\nADE\n"
+  at_sign       | "\n\n@"
+  action        | "\n\n!"
+  transition    | "\n\n>"
+  section       | "\n#"
+  note          | "[[\n]]"
+  open_bracket  | "("
+  close_bracket | ")"
+  word          | "no "
+  tab           | "\t"
+  accent        | "\u{301}"
+  invisible     | "\u{200b}"
+  control       | "\0"
+}
+
+// These are too few to make a heading or a name as tall as a page, which would be refused.
+type Scraps = List<Scrap> where it.size <= 100
+
+test "a careless script's scenes count just the printed rows" (scraps: Scraps) with scenarios {
+  with_tool(() => {
+    write_file("scraps", "INT. A\n" + scraps.map(scrap => scrap.text).join("").repeat(8))
+    printed = run_command("scraps --pages")
+    measured = run_command("scraps")
+    expect (printed.exit_code, measured.exit_code) == (0, 0)
+    total = measured.stdout.lines().last() else ""
+    expect total.words().get(1) == "{pages_in(printed.stdout).sum(rows => rows.size)}"
+  })
+}
