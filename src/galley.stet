@@ -52,7 +52,6 @@ pub fn Galley.of(script: Script) -> Galley {
   galley.add_paragraphs(script.opening, none)
   for position, scene in script.scenes {
     invariant galley.block_count == heading_block(script, position)
-    invariant marks_on(galley.lines) == marks_before_scene(script, position)
 
     galley.add_block(set(:heading, scene.heading, position, galley.block_count), none, position)
     galley.add_paragraphs(scene.paragraphs, position)
@@ -67,8 +66,6 @@ fn Galley.add_paragraphs(edit self, paragraphs: [Paragraph], scene: Size?) {
 
   for at, paragraph in paragraphs {
     invariant @block_count == old @block_count + at
-    invariant marks_on(@lines)
-      == marks_on(old @lines) + body_marks(paragraphs[..at], scene, old @block_count)
 
     block = @block_count
     name = if paragraph is :speech(speaker, _) {

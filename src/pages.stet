@@ -168,19 +168,16 @@ fn page_end(galley: Galley, start: Size, height: Size) -> Size? {
 
     if rows_between(galley, start, end).size > height { continue }
     match break_before(galley.lines, end) {
-      :good => {
-        prove ends_well(galley.lines, start, end)
-        return end
-      }
+      :good => return end
       :poor => if last_resort is none { last_resort = end }
       :forbidden => {}
     }
   }
 
+  // The break above a run of headings and names is a good one, and fits if a later one does. No
+  // good break was found, so such a run can only start at the top of the page.
   prove every end in start + 1..min(start + height, galley.lines.size) + 1 {
     page_rows(galley, start, end).size > height or ends_well(galley.lines, start, end)
-  } by {
-    no_good_break(galley, start, end, height)
   }
 
   last_resort

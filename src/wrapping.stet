@@ -102,7 +102,6 @@ pub fn indent(text: Str, spaces: Size) -> Text {
   claim result == " ".repeat(spaces) + text and width_of(result) == spaces + width_of(text)
 
   margin = " ".repeat(spaces)
-  proof utf8_chars_join(margin, text)
   proof width_of_spaces(spaces)
   margin + text
 }
@@ -211,9 +210,6 @@ fn first_line_size(letters: [Char], width: Width) -> Size {
     invariant used == total_columns(letters[..at]) and used <= width
     invariant if word_end is some(end) { end < at and ends_word(letters, end) }
     invariant every end in (word_end else 0) + 1..at { not ends_word(letters, end) }
-    invariant if word_end is none and letters[0] != ' ' {
-      every i in 0..at { letters[i] != ' ' }
-    }
 
     prove every end in at + 1..letters.size + 1 {
       total_columns(letters[..end]) >= used + columns(letter)

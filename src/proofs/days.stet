@@ -9,23 +9,7 @@ proof fn adds_up(scenes: [SceneLength], chosen: [SceneLength], measure: fn(Scene
   if chosen.last() is some(last) {
     rest = chosen[..chosen.size - 1]
     adds_up(scenes, rest, measure)
-    one_more(scenes, rest.map(scene => scene.number), last, measure)
-    prove chosen.map(scene => scene.number) == rest.map(scene => scene.number) + [last.number]
   }
-}
-
-proof fn one_more(
-  scenes: [SceneLength],
-  numbers: [Text],
-  added: SceneLength,
-  measure: fn(SceneLength) -> Int,
-) {
-  require scenes.all_distinct(scene => scene.number), not numbers.has(added.number)
-  require every scene in scenes { scene.number != added.number or scene == added }
-  claim total(scenes, numbers + [added.number], measure)
-    == total(scenes, numbers, measure) + if scenes.has(added) { measure(added) } else { 0 }
-
-  if not scenes.is_empty() { one_more(scenes[..scenes.size - 1], numbers, added, measure) }
 }
 
 proof fn is_listed(days: [DayLength], number: Text) {

@@ -37,7 +37,6 @@ proof fn chars_of_join(texts: [Text], some_glyphs: [[Char]]) {
   if texts.last() is some(last) {
     rest = texts[..texts.size - 1]
     chars_of_join(rest, some_glyphs[..rest.size])
-    utf8_chars_join(rest.join(""), last)
   }
 }
 
@@ -46,10 +45,7 @@ proof fn one_more_glyph(chars: [Char], glyph: [Char]) {
   claim glyphs(chars + glyph) == glyphs(chars) + [glyph]
   claim total_columns(glyph) == columns(glyph[0])
 
-  if glyph.size > 1 {
-    one_more_glyph(chars, glyph[..glyph.size - 1])
-    prove (chars + glyph)[..chars.size + glyph.size - 1] == chars + glyph[..glyph.size - 1]
-  }
+  if glyph.size > 1 { one_more_glyph(chars, glyph[..glyph.size - 1]) }
 }
 
 proof fn glyphs_read_back(some_glyphs: [[Char]], letters: [Char]) {
@@ -85,9 +81,6 @@ proof fn spans_keep_ink(all: [[Char]], letters: [Char], spans: [Span], lines: [T
   if spans.last() is some(last) {
     spans_keep_ink(all, letters, spans[..spans.size - 1], lines[..spans.size - 1], last.start)
     prove without_spaces(all[last.end..end]).is_empty()
-    prove all[..end] == all[..last.start] + all[last.start..last.end] + all[last.end..end]
-  } else {
-    prove without_spaces(all[..end]).is_empty()
   }
 }
 
@@ -113,7 +106,6 @@ proof fn glyphs_add_up(first: [Char], second: [Char]) {
   claim glyphs(first + second) == glyphs(first) + glyphs(second) and not glyphs(second).is_empty()
 
   rest = second[..second.size - 1]
-  prove (first + second)[..first.size + rest.size] == first + rest
   if not rest.is_empty() { glyphs_add_up(first, rest) }
 }
 
@@ -121,9 +113,7 @@ pub proof fn ink_adds_up(first: Str, second: Str, both: Str) {
   require second.starts_with(" "), both == first + second
   claim ink(both) == ink(first) + ink(second)
 
-  prove space_is_one_column
-
-  utf8_chars_join(first, second)
   prove chars_of(both) == chars_of(first) + chars_of(second)
+
   glyphs_add_up(chars_of(first), chars_of(second))
 }
