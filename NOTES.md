@@ -9,8 +9,8 @@
 - **Should a scene round up?** It rounds to the nearest eighth, as the old estimate does, so that
   rounding alone doesn't make a day look fuller.
 - **Is the heading of an empty scene stranded, if it ends a page?** It has nothing to be parted
-  from. It's still moved down to the next scene, unless the page has no better place to end, as in
-  an outline that's all headings.
+  from. It's still moved down to the next page, unless it ends the script or its page is all headings
+  and names, as in an outline. So is a name whose speech has nothing to print.
 
 ## Rules that must always hold
 1. A combining accent never takes up a column.
@@ -24,8 +24,11 @@
 **Lines**
 - Lines break at spaces, and not at hyphens. A word that's wider than its line is cut at the margin.
 - The writer's own line breaks and runs of spaces are kept, and a tab is one space.
-- A wide East Asian letter takes two columns. Control characters aren't printed, and nor is an accent
-  that has no letter to sit on.
+- A wide East Asian letter takes two columns. An emoji that's made of several characters takes the
+  sum of theirs. Control characters aren't printed, and nor is an accent that has nothing to sit on,
+  or sits on a space where a line breaks.
+- A line of a speech is a parenthetical only if it starts with `(`, and its first `)` is its very last
+  character.
 - Names wrap at 38 columns, and headings and transitions at 60.
 - Fountain's emphasis, centering, dual dialogue and forced page breaks (`===`) aren't applied. Their
   marks count as text, except that a paragraph's leading `>` makes a transition, and `===` is dropped.

@@ -47,21 +47,51 @@ and otherwise with 0.
 gets an eighth for every seven lines, to the nearest. NOTES.md has the page break rules.
 
 ## What's proved
-- A combining accent takes no column, and typing one in a paragraph never changes its number of lines.
-- The places where a paragraph is broken leave out only spaces, repeat nothing, and make no line
-  wider than it was asked to be.
-- No page ends between a heading and the rest of its scene, or between a name and its speech. That
-  doesn't cover a scene that's only a heading (see NOTES.md).
-- The pages hold every line once, in order, and none is too tall.
+The proofs start from the script that the Python module returns, and from the days as they're read
+from the schedule. They cover runs that aren't refused. Unicode's tables are trusted to say what's an
+accent, and how wide any other letter is.
+
+**Lines**
+- A combining accent takes no column. Typing one never changes how many lines a text takes at a given
+  width.
+- Each line, with its accents on, fits its style's width, and is within 60 columns once it's indented.
+  It has no control character.
+- Wrapping fills each line as far as it goes, and cuts a word only if it's wider than the line.
+
+**Pages**
+- The pages have every letter of the script once, in order, with its accents. Only spaces, with any
+  accent that's on one, and characters that print nothing can be left out. Each letter is in the
+  right style, scene and paragraph.
+- No page has more than 56 rows, or is empty.
+- No page ends between a heading and the rest of its scene, or between a name and its speech. Even one
+  with nothing under it ends a page only at the end of the script, or if the page is all headings and
+  names.
+- There's one blank row between paragraphs, and none at the top of a page. It counts toward the scene
+  below it. A page ends with (MORE), and the next starts with the same speaker's name, exactly when a
+  speech runs over. Both count toward that speech's scene.
+
+**Lengths and days**
 - Every scene counts as at least one eighth. Its length is its own rows on those pages, rounded as above.
-- A day's total is exactly the sum of the scenes that its schedule row names, and its verdict is
-  "over" exactly when that exceeds the allowance.
+- A day's total is exactly the sum of the script's scenes that it names, each counted once. Its verdict
+  is "over" exactly when that exceeds the allowance.
+- Each cell of a scene's row, the Total row and a day's row has the right number or verdict. So has the
+  count of days that are over, and the scenes on no day are the right ones.
+- A run that prints its result exits with 1 exactly when a day is over, and otherwise with 0. A script
+  or a schedule that's refused prints nothing on standard output.
+
+## What's checked as it runs
+- Python's answers are checked against their types.
+- A script is refused if two scenes share a number, and a schedule if a day lists a scene twice. It's
+  proved that neither can get past those checks to a day's total.
 
 ## What's only tested
-- The Python parser and its estimate, and reading the schedule. Python's answers are checked against
-  their types as the program runs, and so is the rule that no two scenes share a number.
-- Labeling each line as a heading, a name or another style, with its scene and its speech, which the
-  proofs about pages rely on.
-- Cutting the text at those places with its accents on, filling each line as far as it goes, each
-  style's width, the page break preferences, and placing blank lines, (MORE) and (CONT'D).
-- That a sound script or schedule is never refused, and all that's printed, with the exit codes.
+- The Python parser and its estimate, and reading the files and the schedule's cells.
+- Each style's width and indent, that the writer's own line breaks are kept, and that a repeated name
+  gets (CONT'D) unless it has it already.
+- Which of the allowed places a page ends at, and so how full it is.
+- Putting the proved cells and rows together for printing: the tables' titles and padding, and each
+  page under its numbered rule.
+- That a sound script or schedule is never refused, and a refusal's message and exit code.
+
+src/main.tests draws scripts and schedules at random, runs the whole command on them, and compares its
+pages, tables and exit code with those of a plain version, src/model.tests.
