@@ -78,6 +78,7 @@ fn run(options: Options) -> Exit {
 }
 
 fn main() -> u8 {
+  claim after cli.read<Options>(_, _, _, _, _) returned _ { run called }
   claim every run(_) returned outcome { result == outcome.code }
   claim if run failed _ { result == 2 or result == 3 }
 
