@@ -25,3 +25,10 @@ expect read_script("INT. A\n[[") fails Problem {
 expect read_script("INT. A #2#\nINT. B") fails Problem {
   message: "line 2: there's already a scene 2",
 }
+
+test "a note that's left open doesn't run on to the end of the next one" {
+  text = "INT. A\n\nRain. [[fix this\n\nINT. B\n\nFog. [[too slow?]]\n\nINT. C"
+  expect read_script(text) fails Problem {
+    message: "line 3: a comment isn't closed with ]] before the next one opens, on line 7",
+  }
+}
