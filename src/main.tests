@@ -127,14 +127,46 @@ fn pages_in(stdout: Str) -> List<List<Text>> {
   found
 }
 
+// `text` is one way to type the script.
+fn expect_pages_of(script: drawn.Drawn, text: Str) {
+  write_file("drawn", text)
+  outcome = run_command("drawn --pages")
+  expect outcome.exit_code == 0 and outcome.stderr == ""
+  expect pages_in(outcome.stdout) == model.pages(script).map(rows => rows.map(row => row.text))
+}
+
 test "a drawn script's pages are printed as the model lays them out" (seed: u64) with scenarios {
   var rng = random.new(seed)
   script = drawn.script(edit rng)
+  with_tool(() => expect_pages_of(script, script.fountain()))
+}
+
+test "comments change nothing, and any that's left open is refused" (seed: u64) with scenarios {
+  var rng = random.new(seed)
+  script = drawn.script(edit rng)
+
+  // `ends` has where each comment's closer is, and the line on which that comment opens.
+  var text = "", ends = List<(Int, Int)>()
+  for line in script.fountain().lines() {
+    text.add(line)
+    if not line.is_empty() and (ends.is_empty() or rng.chance(0.1)) {
+      (opener, closer) = if rng.chance(0.5) { ("[[", "]]") } else { ("/*", "*/") }
+      opened_on = text.count("\n") + 1
+      text.add(opener + if rng.chance(0.5) { "too slow?" } else { "\n\nINT. CUT\n\nRain.\n" })
+      ends.push((text.size, opened_on))
+      text.add(closer)
+    }
+
+    text.add("\n")
+  }
+
+  (forgotten, line_number) = ends[rng.below(ends.size)]
   with_tool(() => {
-    write_file("drawn", script.fountain())
-    outcome = run_command("drawn --pages")
-    expect outcome.exit_code == 0 and outcome.stderr == ""
-    expect pages_in(outcome.stdout) == model.pages(script).map(rows => rows.map(row => row.text))
+    expect_pages_of(script, text)
+    write_file("open", "{text[..forgotten]}{text[forgotten + 2..]}")
+    outcome = run_command("open")
+    expect outcome.exit_code == 2
+    expect outcome.stderr.starts_with("eighths: open: line {line_number}: a comment ")
   })
 }
 
