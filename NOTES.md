@@ -53,4 +53,5 @@
 - A schedule is refused if it has no days, names a day twice, lists a scene twice in a day, or names
   a scene that the script lacks. Case doesn't matter in scene numbers or in the names of days and
   columns. Other columns are ignored.
-- A script is refused if it has no scenes, two with one number, or a comment that's never closed.
+- A script is refused if it has no scenes, two with one number, or a comment that isn't closed
+  before the next of its kind opens. So a cut can hold notes, but not another cut.

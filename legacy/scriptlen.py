@@ -69,18 +69,21 @@ def estimate_eighths(scene):
 
 def _printed_lines(text):
     """Yields each line with its number, leaving out [[notes]] and /* cuts */."""
-    closer, opened_on = None, 0
+    opener, closer, opened_on = None, None, 0
     for number, line in enumerate(re.split(r"\r\n|\r|\n", text.removeprefix("\ufeff")), 1):
         kept, at, has_comment = [], 0, closer is not None
         while at < len(line):
             if closer:
                 end = line.find(closer, at)
+                if opener in line[at : end if end >= 0 else None]:
+                    problem = f"a comment isn't closed with {closer} before the next one opens"
+                    raise ScriptError(opened_on, f"{problem}, on line {number}")
                 if end < 0:
                     break
                 at, closer = end + len(closer), None
             elif start := COMMENT_START.search(line, at):
                 kept.append(line[at : start.start()])
-                at, closer = start.end(), COMMENT_END[start.group()]
+                at, opener, closer = start.end(), start.group(), COMMENT_END[start.group()]
                 opened_on, has_comment = number, True
             else:
                 kept.append(line[at:])
