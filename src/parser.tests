@@ -32,3 +32,8 @@ test "a note that's left open doesn't run on to the end of the next one" {
     message: "line 3: a comment isn't closed with ]] before the next one opens, on line 7",
   }
 }
+
+test "a synopsis right under a heading isn't printed, and doesn't hide the speech below it" {
+  script = read_script("INT. A\n= They meet.\nADE\nNo.")
+  expect script.scenes[0].paragraphs == [:speech("ADE", ["No."])]
+}
