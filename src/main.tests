@@ -170,6 +170,24 @@ test "comments change nothing, and any that's left open is refused" (seed: u64) 
   })
 }
 
+test "sections and synopses between paragraphs change nothing" (seed: u64) with scenarios {
+  var rng = random.new(seed)
+  script = drawn.script(edit rng)
+  var text = ""
+  for paragraph in script.fountain().split_text("\n\n") {
+    while rng.chance(0.4) {
+      text.add(["# Act one\n", "= They meet.\n", "===\n\n"][rng.below(3)])
+    }
+
+    // A heading needs no blank line below it.
+    text.add(
+      paragraph + if paragraph.starts_with("INT. ") and rng.chance(0.5) { "\n" } else { "\n\n" }
+    )
+  }
+
+  with_tool(() => expect_pages_of(script, text))
+}
+
 // Each allowance is within an eighth of the day's old or new total, where a verdict changes.
 fn drawn_days(edit rng: random.Rng, lengths: [model.Length]) -> List<model.Day> {
   var days = List<model.Day>()
