@@ -31,7 +31,9 @@
   character.
 - Names wrap at 38 columns, and headings and transitions at 60.
 - Fountain's emphasis, centering, dual dialogue and forced page breaks (`===`) aren't applied. Their
-  marks count as text, except that a paragraph's leading `>` makes a transition, and `===` is dropped.
+  marks count as text, except that a paragraph's leading `>` makes a transition.
+- A line that starts with `#` or `=`, such as `===`, is dropped if it comes after a blank line or a
+  heading. Inside a paragraph, it's text.
 
 **Page breaks**
 - One blank line separates paragraphs, except at the top of a page.

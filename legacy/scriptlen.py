@@ -105,8 +105,9 @@ def _blocks(text):
             yield first, lines
             lines = []
 
-        # Sections (#) and synopses (=) aren't printed.
-        if not line or (not lines and line[0] in "#="):
+        # Sections (#) and synopses (=) aren't printed. Inside a paragraph, those marks are text.
+        is_inside_paragraph = len(lines) > 1 or (lines and not _is_heading(lines[0]))
+        if not line or (line[0] in "#=" and not is_inside_paragraph):
             continue
         if not lines:
             first = number

@@ -44,6 +44,10 @@ class Parsing(unittest.TestCase):
         text = "# Act one\n= They meet.\nADE\n[[louder?]]\nYes/* no */.\n/*\n\nINT. CUT SCENE\n*/\nNow."
         self.assertEqual(paragraphs(text), [Paragraph("speech", ["Yes.", "Now."], "ADE")])
 
+    def test_a_section_mark_inside_a_paragraph_is_text(self):
+        script = parse("INT. BUKA\nADE\n#1 fan.\n\nBOLA\n= trouble")
+        self.assertEqual([each.lines for each in script.scenes[0].paragraphs], [["#1 fan."], ["= trouble"]])
+
     def test_an_open_comment_is_refused(self):
         with self.assertRaisesRegex(ScriptError, "line 3: .* never closed"):
             paragraphs("[[fix this\n\nINT. NEXT")
