@@ -37,3 +37,13 @@ test "a synopsis right under a heading isn't printed, and doesn't hide the speec
   script = read_script("INT. A\n= They meet.\nADE\nNo.")
   expect script.scenes[0].paragraphs == [:speech("ADE", ["No."])]
 }
+
+test "a byte-order mark from joining two files doesn't hide a heading" {
+  act = "\u{feff}INT. A\n\nRain.\n\n"
+  expect read_script(act + act).scenes.size == 2
+}
+
+test "a word processor's soft line break ends a line" {
+  script = read_script("INT. A\n\nADE{each("\u{2028}", "\u{b}")}No.")
+  expect script.scenes[0].paragraphs == [:speech("ADE", ["No."])]
+}

@@ -28,3 +28,9 @@ test "scenes after an unquoted comma aren't silently dropped" {
 test "a column can't be given twice" {
   expect complaint("day,allowance,scenes,Scenes\nMon,4,1,2").starts_with("line 1: ")
 }
+
+test "a day can't be split over two rows whose names only look the same" {
+  twin = each("Day\u{a0}1", "Day 1\u{200b}", "Day  1")
+  expect complaint(header + "Day 1,4,1\n{twin},4,2")
+    == "line 3: there's already a day called \"Day 1\""
+}
