@@ -116,3 +116,31 @@ pub fn Drawn.fountain(self) -> Text {
 
   text
 }
+
+const invisibles = "\u{feff}\u{200b}\u{200e}\u{200f}\u{202a}\u{202c}\u{2060}\u{2069}\u{ad}\u{c}\0"
+const joiners = "\u{200c}\u{200d}"
+
+// The same text to the eye, with what pasting can bring along. A joiner is put only where there's
+// nothing for it to join.
+pub fn pasted(edit rng: Rng, text: Str) -> Text {
+  var out = ""
+  for char in text.chars {
+    if rng.chance(0.1) {
+      unseen = if (out.bytes.last() else 0) < 128 {
+        "{invisibles}{joiners}"
+      } else {
+        "{invisibles}"
+      }
+
+      out.push_char(rng.choice(unseen.char_list()) else panic("there are some"))
+    }
+
+    if char == '\n' {
+      out.add(["\n", "\r\n", "\u{b}", "\u{85}", "\u{2028}", "\u{2029}"][rng.below(6)])
+    } else {
+      out.push_char(char)
+    }
+  }
+
+  out
+}

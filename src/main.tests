@@ -188,6 +188,16 @@ test "sections and synopses between paragraphs change nothing" (seed: u64) with 
   with_tool(() => expect_pages_of(script, text))
 }
 
+test "a script is measured as it looks, whatever was pasted into it" (seed: u64) with scenarios {
+  var rng = random.new(seed)
+  script = drawn.script(edit rng)
+  text = drawn.pasted(edit rng, script.fountain())
+  with_tool(() => {
+    expect_pages_of(script, text)
+    expect run_command("drawn") == CommandResult { stdout: model.scene_report(script) }
+  })
+}
+
 // Each allowance is within an eighth of the day's old or new total, where a verdict changes.
 fn drawn_days(edit rng: random.Rng, lengths: [model.Length]) -> List<model.Day> {
   var days = List<model.Day>()

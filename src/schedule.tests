@@ -1,3 +1,6 @@
+import random
+import ./drawn
+
 test "a schedule is read as a spreadsheet saves it" {
   text = "\u{feff}Scenes,Unit, Day ,Allowance\r\n\"2, 1a 7\",A,Mon,4 2/8\r\n,,,\r\n,B,Travel,0\r\n"
   expect read_schedule(text) == [
@@ -33,4 +36,20 @@ test "a day can't be split over two rows whose names only look the same" {
   twin = each("Day\u{a0}1", "Day 1\u{200b}", "Day  1")
   expect complaint(header + "Day 1,4,1\n{twin},4,2")
     == "line 3: there's already a day called \"Day 1\""
+}
+
+test "cells are read as they look, whatever was pasted into them" (seed: u64) {
+  var rng = random.new(seed), text = ""
+  for row in [["day", "allowance", "scenes"], ["Ọjọ\u{301} 1", "4 2/8", "1 2A"]] {
+    var cells = List<Text>()
+    for plain in row {
+      gap = [" ", "  ", "\u{a0}", "\u{202f}", "\t", "\n"][rng.below(6)]
+      cells.push("\"{drawn.pasted(edit rng, " {plain} ".replace(" ", gap))}\"")
+    }
+
+    text.add(cells.join(",") + "\n")
+  }
+
+  expect read_schedule(text).map(day => Day { ..day, line: 0 })
+    == [Day { name: "Ọjọ\u{301} 1", allowance: 34, scene_numbers: ["1", "2A"], line: 0 }]
 }
