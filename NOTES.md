@@ -23,10 +23,13 @@
 ## Other rules
 **Lines**
 - Lines break at spaces, and not at hyphens. A word that's wider than its line is cut at the margin.
-- The writer's own line breaks and runs of spaces are kept, and a tab is one space.
+- The writer's own line breaks and runs of spaces are kept, and a tab is one space. A word processor's
+  soft line break counts as a line break.
+- Control characters and invisible ones, such as a byte-order mark or a soft hyphen, are taken out before
+  anything is read or estimated. A joiner stays if it follows an emoji or any other non-ASCII character.
 - A wide East Asian letter takes two columns. An emoji that's made of several characters takes the
-  sum of theirs. Control characters aren't printed, and nor is an accent that has nothing to sit on,
-  or sits on a space where a line breaks.
+  sum of theirs. An accent isn't printed if it has nothing to sit on, or sits on a space where a line
+  breaks.
 - A line of a speech is a parenthetical only if it starts with `(`, and its first `)` is its very last
   character.
 - Names wrap at 38 columns, and headings and transitions at 60.
@@ -54,6 +57,6 @@
 - A scene on several days counts in full on each. Scenes on no day are listed, and aren't an error.
 - A schedule is refused if it has no days, names a day twice, lists a scene twice in a day, or names
   a scene that the script lacks. Case doesn't matter in scene numbers or in the names of days and
-  columns. Other columns are ignored.
+  columns. In a cell, any run of spaces or line breaks is one space. Other columns are ignored.
 - A script is refused if it has no scenes, two with one number, or a comment that isn't closed
   before the next of its kind opens. So a cut can hold notes, but not another cut.

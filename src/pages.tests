@@ -42,7 +42,7 @@ test "an empty scene's heading ends a page only if nothing else can" {
 }
 
 test "a name whose speech has nothing to print is moved down too" {
-  expect laid_out("INT. A\n\na\n\nADE\n\u{200b}\n\nb", each(5, 6)) == ["INT. A//a", "ADE//b"]
+  expect laid_out("INT. A\n\na\n\nADE\n\u{301}\n\nb", each(5, 6)) == ["INT. A//a", "ADE//b"]
 }
 
 test "a heading that leaves no room for its scene is refused" {

@@ -1,5 +1,6 @@
 // Reads a script with the room's Python module, legacy/scriptlen.py. parser.py answers the port.
 import ./problem { Problem }
+import ./visible { as_seen }
 
 pub type Paragraph =
   | action(lines: List<Text>)
@@ -27,7 +28,7 @@ pub fn read_script(text: Str) -> Script {
   // A schedule names scenes by number, so no two may share one.
   claim if succeeds { result.scenes.all_distinct(scene => scene.number) }
 
-  script = Parser.parse(text) catch e { fail Problem.at(e.line, e.message) }
+  script = Parser.parse(as_seen(text)) catch e { fail Problem.at(e.line, e.message) }
   if script.scenes.is_empty() {
     fail Problem { message: "there's no scene heading, such as INT. KITCHEN - DAY" }
   }

@@ -3,6 +3,7 @@ import csv
 import unicode
 import ./eighths
 import ./problem { Problem }
+import ./visible { as_seen }
 
 // `allowance` is in eighths, and `line` is where the day is in the schedule's file.
 pub data Day { name: Text, allowance: Size, scene_numbers: List<Text>, line: Size }
@@ -10,7 +11,7 @@ pub data Day { name: Text, allowance: Size, scene_numbers: List<Text>, line: Siz
 // Whether the day lists each of its scenes only once.
 pub spec fn has_no_repeat(day: Day) -> Bool { day.scene_numbers.all_distinct(number => number) }
 
-const number_separators = ascii_set(" ,;\t\r\n")
+const number_separators = ascii_set(" ,;")
 
 pub fn read_schedule(text: Str) -> List<Day> {
   claim if succeeds {
@@ -26,7 +27,7 @@ fn read_days(text: Str) -> List<Day> {
   }
 
   var reader = csv.named_reader(text, ',')
-  reader.rename_columns(name => name.trim().lower_ascii())
+  reader.rename_columns(name => tidied(name).lower_ascii())
   if not ["day", "allowance", "scenes"].all(column => reader.names.has(column)) {
     fail Problem { message: "the first row has to name the columns day, allowance and scenes" }
   }
@@ -34,7 +35,7 @@ fn read_days(text: Str) -> List<Day> {
   var days = List<Day>(), names = Set<Text>()
   while reader.next() {
     // A spreadsheet saves an empty row as its commas.
-    if reader.row.all(text_in_cell => text_in_cell.is_blank()) { continue }
+    if reader.row.all(text_in_cell => tidied(text_in_cell).is_empty()) { continue }
     day = read_day(reader)
 
     // A day that's spread over two rows could be over its allowance with neither flagged.
@@ -68,6 +69,9 @@ fn read_day(reader: csv.Reader) -> Day {
   Day { name, allowance, scene_numbers: numbers.keys(), line }
 }
 
-fn cell(reader: csv.Reader, column: Str) -> Str {
-  unicode.trim(reader.get(column) else panic("the header has this column"))
+fn cell(reader: csv.Reader, column: Str) -> Text {
+  tidied(reader.get(column) else panic("the header has this column"))
 }
+
+// A cell's words, with one plain space between them.
+fn tidied(text: Str) -> Text { unicode.words(as_seen(text)).join(" ") }
