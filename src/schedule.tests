@@ -53,3 +53,8 @@ test "cells are read as they look, whatever was pasted into them" (seed: u64) {
   expect read_schedule(text).map(day => Day { ..day, line: 0 })
     == [Day { name: "Ọjọ\u{301} 1", allowance: 34, scene_numbers: ["1", "2A"], line: 0 }]
 }
+
+test "other columns are ignored, even if they share a name" {
+  days = read_schedule("day,Notes,allowance,scenes,Notes\nMon,rain,4,1,late")
+  expect days == [Day { name: "Mon", allowance: 32, scene_numbers: ["1"], line: 2 }]
+}
