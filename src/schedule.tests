@@ -58,3 +58,15 @@ test "other columns are ignored, even if they share a name" {
   days = read_schedule("day,Notes,allowance,scenes,Notes\nMon,rain,4,1,late")
   expect days == [Day { name: "Mon", allowance: 32, scene_numbers: ["1"], line: 2 }]
 }
+
+test "columns may come in any order, among any others" (seed: u64) {
+  var rng = random.new(seed)
+  var columns: List<(Text, Text)> = [("Day", "Mon"), ("Allowance", "4"), ("Scenes", "1")]
+  for _ in 0..rng.below(5) {
+    columns.push((["Notes", "notes", "Cast", ""][rng.below(4)], "2"))
+  }
+
+  rng.shuffle(edit columns)
+  text = "{columns.map(column => column.0).join(",")}\n{columns.map(column => column.1).join(",")}"
+  expect read_schedule(text) == [Day { name: "Mon", allowance: 32, scene_numbers: ["1"], line: 2 }]
+}
