@@ -57,6 +57,7 @@
 - A scene on several days counts in full on each. Scenes on no day are listed, and aren't an error.
 - A schedule is refused if it has no days, names a day twice, lists a scene twice in a day, or names
   a scene that the script lacks. Case doesn't matter in scene numbers or in the names of days and
-  columns. In a cell, any run of spaces or line breaks is one space. Other columns are ignored.
+  columns. In a cell, any run of spaces or line breaks is one space. Other columns and empty rows are
+  ignored.
 - A script is refused if it has no scenes, two with one number, or a comment that isn't closed
   before the next of its kind opens. So a cut can hold notes, but not another cut.

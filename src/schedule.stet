@@ -26,17 +26,17 @@ fn read_days(text: Str) -> List<Day> {
     every day in result { has_no_repeat(day) }
   }
 
-  var reader = csv.named_reader(text, ',')
-  reader.rename_columns(name => tidied(name).lower_ascii())
-  if not ["day", "allowance", "scenes"].all(column => reader.names.has(column)) {
-    fail Problem { message: "the first row has to name the columns day, allowance and scenes" }
-  }
-
+  var reader = csv.reader(text, ',')
+  header = next_row(edit reader) else []
+  columns = find_columns(header, reader.line)
   var days = List<Day>(), names = Set<Text>()
-  while reader.next() {
-    // A spreadsheet saves an empty row as its commas.
-    if reader.row.all(text_in_cell => tidied(text_in_cell).is_empty()) { continue }
-    day = read_day(reader)
+  while next_row(edit reader) is some(cells) {
+    // An unquoted comma in a list of scenes would otherwise drop those after it.
+    if cells.size != header.size {
+      fail Problem.at(reader.line, "a row has a different number of cells than the header")
+    }
+
+    day = read_day(cells, columns, reader.line)
 
     // A day that's spread over two rows could be over its allowance with neither flagged.
     if not names.add(unicode.name_key(day.name)) {
@@ -50,17 +50,48 @@ fn read_days(text: Str) -> List<Day> {
   days
 }
 
-fn read_day(reader: csv.Reader) -> Day {
+// Skips empty rows, which a spreadsheet saves as their commas.
+fn next_row(edit reader: csv.Reader) -> List<Text>? {
+  while reader.next() {
+    // Each cell becomes its words, with one plain space between them.
+    cells = reader.row.map(cell => unicode.words(as_seen(cell)).join(" "))
+    if cells.any(cell => not cell.is_empty()) { return cells }
+  }
+
+  none
+}
+
+// Where each of these is in a row.
+data Columns { day: Size, allowance: Size, scenes: Size }
+
+fn find_columns(header: [Text], line: Size) -> Columns {
+  names = header.map(name => name.lower_ascii())
+  Columns {
+    day: find_column(names, "day", line),
+    allowance: find_column(names, "allowance", line),
+    scenes: find_column(names, "scenes", line),
+  }
+}
+
+fn find_column(names: [Text], wanted: Str, line: Size) -> Size {
+  if names.count(name => name == wanted) > 1 {
+    fail Problem.at(line, "two columns are called {wanted}")
+  }
+
+  names.find_where(name => name == wanted)
+    else fail Problem { message: "the first row has to name the columns day, allowance and scenes" }
+}
+
+fn read_day(cells: [Text], columns: Columns, line: Size) -> Day {
   claim if succeeds { has_no_repeat(result) }
 
-  line = reader.line
-  name = cell(reader, "day")
+  name = cells[columns.day]
   if name.is_empty() { fail Problem.at(line, "the day has no name") }
-  allowance = eighths.parse(cell(reader, "allowance"))
+  allowance = eighths.parse(cells[columns.allowance])
     else fail Problem.at(line, "write the allowance in pages and eighths, such as 5 or 4 2/8")
 
   var numbers = Set<Text>()
-  for number in cell(reader, "scenes").upper_ascii().split_in(number_separators) {
+  for number in cells[columns.scenes].upper_ascii().split_in(number_separators) {
     if not number.is_empty() and not numbers.add(number) {
       fail Problem.at(line, "scene {number} is listed twice")
     }
@@ -68,10 +99,3 @@ fn read_day(reader: csv.Reader) -> Day {
 
   Day { name, allowance, scene_numbers: numbers.keys(), line }
 }
-
-fn cell(reader: csv.Reader, column: Str) -> Text {
-  tidied(reader.get(column) else panic("the header has this column"))
-}
-
-// A cell's words, with one plain space between them.
-fn tidied(text: Str) -> Text { unicode.words(as_seen(text)).join(" ") }

@@ -19,6 +19,8 @@ const header = "day,allowance,scenes\n"
 expect complaint("") == "the first row has to name the columns day, allowance and scenes"
 expect complaint("Mon,4,1") == complaint("")
 expect complaint(header) == "there are no shooting days"
+expect complaint(",,\n" + header + " \nMon,4,1") == ""
+expect complaint(header + "Mon,4").starts_with("line 2: a row has a different number of cells")
 expect complaint(header + ",4,1") == "line 2: the day has no name"
 expect complaint(header + "Mon,4.5,1").starts_with("line 2: write the allowance in pages")
 expect complaint(header + "Mon,4,1a 2 1A") == "line 2: scene 1A is listed twice"
