@@ -42,3 +42,8 @@ test "marks that a terminal joins into an emoji don't move a transition" {
   keycap = "1\u{fe0f}\u{20e3}"
   expect lines_of("INT. A\n\n> {keycap}")[1].indented() == " ".repeat(59) + keycap
 }
+
+test "a forced transition of two lines isn't a speech" {
+  expect lines_of("INT. A\n\n> FADE OUT.\n> THE END")[1..].map(line => line.indented())
+    == ["FADE OUT.".pad_start(60), "THE END".pad_start(60)]
+}
