@@ -63,7 +63,10 @@ fn typed(edit rng: Rng, kind: Kind) -> Typed {
 }
 
 fn paragraph(edit rng: Rng) -> List<Typed> {
-  if rng.chance(0.1) { return [typed(edit rng, :transition)] }
+  if rng.chance(0.1) {
+    return List.filled_by(some_count(edit rng, 1, 4), _ => typed(edit rng, :transition))
+  }
+
   is_speech = rng.chance(0.6)
   var lines = List<Typed>()
   if is_speech { lines.push(typed(edit rng, :speaker)) }
@@ -98,11 +101,13 @@ pub fn script(edit rng: Rng) -> Drawn {
   Drawn { blocks, numbers }
 }
 
-// The script's file. A scene whose number is its position is left for the parser to number.
+// The script's file. A scene whose number is its position is left for the parser to number, and
+// a transition is forced if it has several lines.
 pub fn Drawn.fountain(self) -> Text {
   var text = ""
   for block in @blocks {
     for line in block.lines {
+      if line.kind is :transition and block.lines.size > 1 { text.add("> ") }
       text.add(spelled(line.letters))
       if line.kind is :heading and block.scene is some(scene) and @numbers[scene] != "{scene + 1}" {
         text.add(" #{@numbers[scene].lower_ascii()}#")
