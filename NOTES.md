@@ -34,7 +34,7 @@
   character.
 - Names wrap at 38 columns, and headings and transitions at 60.
 - Fountain's emphasis, centering, dual dialogue and forced page breaks (`===`) aren't applied. Their
-  marks count as text, except that a paragraph's leading `>` makes a transition.
+  marks count as text, except that a paragraph's leading `>` makes all its lines a transition.
 - A line that starts with `#` or `=`, such as `===`, is dropped if it comes after a blank line or a
   heading. Inside a paragraph, it's text.
 

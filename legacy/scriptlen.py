@@ -131,8 +131,8 @@ def _paragraph(lines):
     first, rest = lines[0], lines[1:]
     if first.startswith("!"):
         return Paragraph("action", [first[1:], *rest])
-    if not rest and (first.startswith(">") or (first.isupper() and first.endswith("TO:"))):
-        return Paragraph("transition", [first.removeprefix(">").lstrip()])
+    if first.startswith(">") or (not rest and first.isupper() and first.endswith("TO:")):
+        return Paragraph("transition", [line.removeprefix(">").lstrip() for line in lines])
     if rest and (first.startswith("@") or first.partition("(")[0].isupper()):
         return Paragraph("speech", rest, first.removeprefix("@"))
     return Paragraph("action", lines)

@@ -112,7 +112,7 @@ fn set_paragraph(paragraph: Paragraph, scene: Size?, block: Size) -> List<Line> 
   var lines = List<Line>()
   match paragraph {
     :action(texts) => for text in texts { lines.append(set(:action, text, scene, block)) }
-    :transition(text) => lines = set(:transition, text, scene, block)
+    :transition(texts) => for text in texts { lines.append(set(:transition, text, scene, block)) }
     :speech(speaker, texts) => {
       lines = set(:speaker, speaker, scene, block)
       for text in texts { lines.append(set(style_in_speech(text), text, scene, block)) }

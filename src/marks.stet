@@ -40,7 +40,7 @@ spec fn body_marks(paragraphs: [Paragraph], scene: Int?, first_block: Int) -> [M
 spec fn paragraph_marks(paragraph: Paragraph, scene: Int?, block: Int) -> [Mark] {
   match paragraph {
     :action(texts) => texts.flat_map(text => marks(text, :action, scene, block))
-    :transition(text) => marks(text, :transition, scene, block)
+    :transition(texts) => texts.flat_map(text => marks(text, :transition, scene, block))
     :speech(speaker, texts) => marks(speaker, :speaker, scene, block)
       + texts.flat_map(text => marks(text, spoken_style(text), scene, block))
   }

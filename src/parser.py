@@ -24,5 +24,5 @@ def _paragraph(paragraph: scriptlen.Paragraph) -> Paragraph:
         case "speech":
             return Paragraph.speech(paragraph.speaker, paragraph.lines)
         case "transition":
-            return Paragraph.transition(" ".join(paragraph.lines))
+            return Paragraph.transition(paragraph.lines)
     raise ValueError(f"unknown kind of paragraph: {paragraph.kind}")

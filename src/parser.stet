@@ -5,7 +5,7 @@ import ./visible { as_seen }
 pub type Paragraph =
   | action(lines: List<Text>)
   | speech(speaker: Text, lines: List<Text>)
-  | transition(Text)
+  | transition(lines: List<Text>)
 
 pub data Scene {
   number: Text,

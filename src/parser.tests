@@ -8,7 +8,11 @@ test "each kind of paragraph comes across, with its tone marks" {
       number: "4A",
       heading: "INT. BUKA",
       line: 3,
-      paragraphs: [:action(["Rain."]), :speech("ỌLÁ", ["(low)", "Ẹ ṣé."]), :transition("CUT TO:")],
+      paragraphs: [
+        :action(["Rain."]),
+        :speech("ỌLÁ", ["(low)", "Ẹ ṣé."]),
+        :transition(["CUT TO:"]),
+      ],
       estimate: 1,
     },
   ]
