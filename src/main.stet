@@ -49,6 +49,10 @@ fn run(options: Options) -> Exit {
     }
   }
 
+  // Nothing is lost between reading a file and measuring it.
+  claim before lay_out(script) { parser.read_script returned script }
+  claim before days.add_up(shoot, _) { schedule.read_schedule returned shoot }
+
   // **The exit code is 1 if any day is over its allowance, and otherwise 0.**
   claim if succeeds {
     result.code <= 1
@@ -58,7 +62,7 @@ fn run(options: Options) -> Exit {
   }
 
   // Nothing is printed for input that's refused.
-  claim if fails Problem(_) { io.write_stdout never called }
+  claim if fails Problem(_) { io.printed() == "" }
 
   laid_out = read_with(options.script, text => lay_out(parser.read_script(text)))
   if options.pages {
@@ -81,6 +85,7 @@ fn main() -> u8 {
   claim after cli.read<Options>(_, _, _, _, _) returned _ { run called }
   claim every run(_) returned outcome { result == outcome.code }
   claim if run failed _ { result == 2 or result == 3 }
+  claim if run failed Problem(_) { result == 2 and io.printed() == "" }
 
   options = cli.read<Options>("eighths") catch e { return cli.report(e) }
   exit = run(options) catch e {

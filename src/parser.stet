@@ -25,6 +25,11 @@ pub port Parser {
 }
 
 pub fn read_script(text: Str) -> Script {
+  // The script is just what the room's module made of the text.
+  claim if succeeds {
+    any Parser.parse(seen) returned parsed { seen == as_seen(text) and result == parsed }
+  }
+
   // A schedule names scenes by number, so no two may share one.
   claim if succeeds { result.scenes.all_distinct(scene => scene.number) }
 

@@ -1,15 +1,29 @@
 // Text that's pasted or joined from other files has characters that its writer can't see. They're
 // taken out before it's read, so that they can't hide a heading, a blank line or a repeated name.
 import unicode
+import ./wrapping { chars_of }
 
 // Returns the text as it looks. A word processor's soft line break becomes an ordinary one.
 pub fn as_seen(text: Str) -> Text {
+  // Every letter, accent and space is kept, in order.
+  claim printing(chars_of(result)) == printing(chars_of(text))
+
   var seen = "", can_join = false
+  spec var done: [Char] = []
   for char in text.chars {
+    invariant chars_of(text) == done + chars_of(_rest)
+    invariant printing(chars_of(seen)) == printing(done)
+
+    spec done += [char]
+    prove no_break_prints
+    spec before = chars_of(seen)
     if char is '\u{b}' | '\u{85}' | '\u{2028}' | '\u{2029}' {
-      seen.push('\n')
+      seen.push_char('\n')
+      prove chars_of(seen) == before + ['\n']
+      prove not prints(char) and not prints('\n')
     } else if not is_invisible(char) or (can_join and is_joiner(char)) {
       seen.push_char(char)
+      prove chars_of(seen) == before + [char]
     } else {
       continue
     }
@@ -19,6 +33,19 @@ pub fn as_seen(text: Str) -> Text {
 
   seen
 }
+
+spec fn printing(chars: [Char]) -> [Char] { chars.filter(char => prints(char)) }
+
+fn prints(char: Char) -> Bool {
+  unicode.category(char) is not :control | :format | :line_separator | :paragraph_separator
+}
+
+// The build works this out from Unicode's tables.
+const no_break_prints: Bool = not prints('\n')
+  and not prints('\u{b}')
+  and not prints('\u{85}')
+  and not prints('\u{2028}')
+  and not prints('\u{2029}')
 
 fn is_invisible(char: Char) -> Bool {
   match unicode.category(char) {
