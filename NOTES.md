@@ -4,13 +4,27 @@
 - **Is this the room's Python module?** None came with the spec, which says that it's "written
   first". So legacy/scriptlen.py was written first, to that description, and its script format and
   its 1,200 bytes to a page are guesses. To use another, change src/parser.py, its only caller.
+  It would need the same rules for open comments, synopses and `>`, which are kept in that module.
+- **Should headings be recognized more strictly, or more loosely?** `Est. 1962, says the sign`, `.45 on
+  the table` and a line `EST. 1962` inside a paragraph each start a scene. `EXT/INT. CAR` and
+  `3. INT. CAR` don't. Nothing warns of either, and later scenes that have no `#12#` get other numbers,
+  so a day can be added up from the wrong scenes. A doubtful line could be refused instead.
+- **Should an inserted scene use up a number?** With no numbers but `#1A#`, three scenes are 1, 1A and 3.
+  A crew might call the last one 2.
+- **Is `#EndSARS trends` a section?** It is at the start of a paragraph, as in Fountain, so that line is
+  dropped unless it has a `!`. Sections could need a space after their `#` instead.
+- **Is a name with a blank line below it still a speaker?** It's action, as in Fountain, and so are its
+  words. So it can end a page, and the speech wraps at 60 columns and looks short.
+- **Should a scene on no day change the exit code?** It's only listed. If a schedule has a fourth column,
+  `Mon,4,1,2` without quotes puts scene 2 in that column, and that list is the only sign.
 - **Is this the room's page?** The spec gives no sizes. A page is 56 lines of A4, so an eighth is
   seven lines. Action is 60 columns wide, and dialogue 35.
 - **Should a scene round up?** It rounds to the nearest eighth, as the old estimate does, so that
   rounding alone doesn't make a day look fuller.
 - **Is the heading of an empty scene stranded, if it ends a page?** It has nothing to be parted
   from. It's still moved down to the next page, unless it ends the script or its page is all headings
-  and names, as in an outline. So is a name whose speech has nothing to print.
+  and names, as in an outline. So is a name whose speech has nothing to print. After a page's worth
+  of empty scenes, a page can also end with just a name, its parenthetical and (MORE).
 
 ## Rules that must always hold
 1. A combining accent never takes up a column.
@@ -22,6 +36,8 @@
 
 ## Other rules
 **Lines**
+- A title page is left out only if its first line starts with `Title:`, `Credit:`, `Author:`, `Authors:`,
+  `Source:`, `Draft date:` or `Contact:`.
 - Lines break at spaces, and not at hyphens. A word that's wider than its line is cut at the margin.
 - The writer's own line breaks and runs of spaces are kept, and a tab is one space. A word processor's
   soft line break counts as a line break.

@@ -34,8 +34,8 @@ It exits with 1 if any day is over, with 2 if it can't use its input, with 3 if 
 and otherwise with 0.
 
 **A script** is UTF-8 text in a subset of Fountain, with a blank line between paragraphs.
-- A heading starts with `INT.`, `EXT.`, `EST.`, `INT./EXT.`, `I/E` or a single full stop. End it with
-  `#12A#` to number it. Otherwise its number is its position.
+- A heading starts with `INT.`, `EXT.`, `EST.`, `INT./EXT.`, `I/E` or a single full stop, in
+  capitals or not. End it with `#12A#` to number it. Otherwise its number is its position.
 - A speech is a name in capitals, or after `@`, with dialogue and (parentheticals) below it.
 - A transition is in capitals and ends with `TO:`, or starts with `>`.
 - The rest is action, which `!` forces. A title page, `[[notes]]`, `/* cuts */`, `# sections` and
@@ -48,10 +48,12 @@ gets an eighth for every seven lines, to the nearest. NOTES.md has the page brea
 
 ## What's proved
 The proofs start from the script that the Python module returns, and from the days as they're read
-from the schedule. They cover runs that aren't refused. Unicode's tables are trusted to say what's an
-accent, and how wide any other letter is.
+from the schedule. So a heading or a name here is one that the module recognized, and NOTES.md has the
+cases that could surprise you. They cover runs that aren't refused. Unicode's tables are trusted to say
+what's an accent, and how wide any other letter is.
 
 **Lines**
+- Invisible characters are taken out of a script before it's parsed, and that loses no letter or accent.
 - A combining accent takes no column. Typing one never changes how many lines a text takes at a given
   width.
 - Each line, with its accents on, fits its style's width, and is within 60 columns once it's indented.
@@ -77,7 +79,7 @@ accent, and how wide any other letter is.
 - Each cell of a scene's row, the Total row and a day's row has the right number or verdict. So has the
   count of days that are over, and the scenes on no day are the right ones.
 - A run that prints its result exits with 1 exactly when a day is over, and otherwise with 0. A script
-  or a schedule that's refused prints nothing on standard output.
+  or a schedule that's refused prints nothing on standard output, and exits with 2.
 
 ## What's checked as it runs
 - Python's answers are checked against their types.
@@ -86,12 +88,16 @@ accent, and how wide any other letter is.
 
 ## What's only tested
 - The Python parser and its estimate, and reading the files and the schedule's cells.
+- That an invisible character never hides a heading or a repeated day, and that a word processor's soft
+  line break ends a line.
 - Each style's width and indent, that the writer's own line breaks are kept, and that a repeated name
   gets (CONT'D) unless it has it already.
-- Which of the allowed places a page ends at, and so how full it is.
+- Which of the allowed places a page ends at, and so how full it is. That includes keeping a line of
+  dialogue with a name that has a parenthetical under it.
 - Putting the proved cells and rows together for printing: the tables' titles and padding, and each
   page under its numbered rule.
-- That a sound script or schedule is never refused, and a refusal's message and exit code.
+- That a sound script or schedule is never refused, and a refusal's message.
 
 src/main.tests draws scripts and schedules at random, runs the whole command on them, and compares its
-pages, tables and exit code with those of a plain version, src/model.tests.
+pages, tables and exit code with those of a plain version, src/model.tests. It also types them with
+comments, synopses and invisible characters, which mustn't change the pages.
