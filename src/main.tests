@@ -112,6 +112,44 @@ test "a wrong schedule is refused before anything is printed" with scenarios {
   })
 }
 
+test "EXT/INT and a number in front each start a scene" with scenarios {
+  with_tool(() => {
+    write_file(
+      "script",
+      "INT. SHOP - DAY\n\nShe waits.\n\nEXT/INT. CAR - DAY\n\nRain.\n\n"
+        + "3. INT. CAR - NIGHT\n\nADÉ\nWhere?\n\nBỌ́LÁ\nYaba.\n\nADÉ\nNo.\n\n"
+        + "12A EXT. ROAD - NIGHT\n\n2 ext. cords lie there.\n\n"
+        + "13 I/E DANFO - DAY #13#\n\nIt leaves.\n",
+    )
+    write_file("days", "day,allowance,scenes\nMon,2/8,2 3\nTue,3/8,1 12A 13\n")
+    stdout = """
+      Scene  Lines  Old  New  Change  Heading
+      1          3  1/8  1/8       0  INT. SHOP - DAY
+      2          4  1/8  1/8       0  EXT/INT. CAR - DAY
+      3         11  1/8  2/8    +1/8  INT. CAR - NIGHT
+      12A        4  1/8  1/8       0  EXT. ROAD - NIGHT
+      13         4  1/8  1/8       0  I/E DANFO - DAY
+      Total     26  5/8  6/8    +1/8
+
+      Day  Allowance  Old  New  Change  Verdict          Scenes
+      Mon        2/8  2/8  3/8    +1/8  NOW OVER by 1/8  2 3
+      Tue        3/8  3/8  3/8       0  fits             1 12A 13
+
+      Days over their allowance: 1 of 2. The old estimate missed 1.
+
+      """
+    expect run_command("script days") == CommandResult { exit_code: 1, stdout }
+  })
+}
+
+test "a heading whose two numbers differ is refused" with scenarios {
+  with_tool(() => {
+    write_file("script", "INT. SHOP - DAY\n\nShe waits.\n\n2. INT. CAR - DAY #3#\n\nRain.\n")
+    expect run_command("script")
+      == refusal("script: line 5: this heading is numbered 2 in front, but 3 at its end")
+  })
+}
+
 // The rows of each page that --pages printed.
 fn pages_in(stdout: Str) -> List<List<Text>> {
   var found = List<List<Text>>()
