@@ -7,8 +7,9 @@ pub data Letter { text: Text, columns: Int = 1 }
 
 pub type Kind = heading | action | speaker | parenthetical | dialogue | transition
 
-// One line of the script's file.
-pub data Typed { kind: Kind, letters: List<Letter> }
+// One line of the script's file. `before` and `after` are marks, such as a number, that don't
+// print.
+pub data Typed { kind: Kind, letters: List<Letter>, before: Text = "", after: Text = "" }
 
 // A heading, a speech, a transition or a paragraph of action.
 pub data Block { scene: Int?, lines: List<Typed> }
@@ -28,6 +29,25 @@ const small_letters: List<Letter> = ascii("abdeilnorsuy-") + [
 
 const capitals: List<Letter> =
   ascii("ABDLMRU") + [Letter { text: "\u{1ecc}\u{300}" }, Letter { text: "E\u{323}\u{301}" }]
+
+// A heading that starts with one of these may have its number in front.
+const places: List<Text> = ["INT", "EXT", "I/E", "INT/EXT", "EXT/INT", "INT./EXT", "EXT./INT"]
+
+// Action or dialogue may start with one of these, and not be a heading.
+const near_headings: List<Text> = [
+  "2 ext. a",
+  "3. Int. a",
+  "3 EST. a",
+  "3.INT. a",
+  "3.. INT. a",
+  "12a EXT. a",
+  "A12 EXT. a",
+  "3 INTO a",
+  "EXT/INTO a",
+  "SCENE 4: INT. a",
+]
+
+pub fn one_of(edit rng: Rng, texts: [Text]) -> Text { texts[rng.below(texts.size)] }
 
 // Usually up to `usual`, and now and then up to `rare`.
 fn some_count(edit rng: Rng, usual: Int, rare: Int) -> Int {
@@ -52,14 +72,33 @@ fn words(edit rng: Rng, alphabet: [Letter], count: Int) -> List<Letter> {
 fn typed(edit rng: Rng, kind: Kind) -> Typed {
   count = some_count(edit rng, if kind is :action | :dialogue { 12 } else { 2 }, 14)
   letters = match kind {
-    :heading => ascii("INT. ") + words(edit rng, capitals, count)
-    :speaker => words(edit rng, capitals, count)
+    :heading | :speaker => words(edit rng, capitals, count)
     :transition => words(edit rng, capitals, count) + ascii(" TO:")
     :parenthetical => ascii("(") + words(edit rng, small_letters, count) + ascii(")")
     :action | :dialogue => words(edit rng, small_letters, count)
   }
 
+  if kind is :action | :dialogue and rng.chance(0.05) {
+    return Typed { kind, letters: ascii(one_of(edit rng, near_headings)) + letters }
+  }
+
   Typed { kind, letters }
+}
+
+// The number is typed at either end, or both. If the parser should work it out, it may be at
+// neither.
+fn heading(edit rng: Rng, number: Str, is_implied: Bool) -> Typed {
+  place = one_of(edit rng, places) + one_of(edit rng, [". ", " "])
+  start = if rng.chance(0.7) { place } else { one_of(edit rng, [place.lower_ascii(), "EST. "]) }
+  var line = typed(edit rng, :heading)
+  line.letters = ascii(start) + line.letters
+  if is_implied and rng.chance(0.7) { return line }
+  if start == place and rng.chance(0.6) {
+    line.before = "{number}{one_of(edit rng, [" ", ". ", "   ", ".\t", "\u{a0}"])}"
+  }
+
+  if line.before == "" or rng.chance(0.3) { line.after = " #{number.lower_ascii()}#" }
+  line
 }
 
 fn paragraph(edit rng: Rng) -> List<Typed> {
@@ -93,33 +132,37 @@ pub fn script(edit rng: Rng) -> Drawn {
   }
 
   for scene in 0..1 + rng.below(10) {
-    numbers.push(if rng.chance(0.3) { "{scene}A" } else { "{scene + 1}" })
-    blocks.push(Block { scene, lines: [typed(edit rng, :heading)] })
+    number = if rng.chance(0.3) { "{scene}{one_of(edit rng, ["A", "AB"])}" } else { "{scene + 1}" }
+    blocks.push(Block { scene, lines: [heading(edit rng, number, number == "{scene + 1}")] })
+    numbers.push(number)
     for _ in 0..rng.below(7) { blocks.push(Block { scene, lines: paragraph(edit rng) }) }
   }
 
   Drawn { blocks, numbers }
 }
 
-// The script's file. A scene whose number is its position is left for the parser to number, and
-// a transition is forced if it has several lines.
-pub fn Drawn.fountain(self) -> Text {
+// The block's lines in the script's file. A transition is forced if it has several.
+pub fn Block.fountain(self) -> Text {
   var text = ""
-  for block in @blocks {
-    for line in block.lines {
-      if line.kind is :transition and block.lines.size > 1 { text.add("> ") }
-      text.add(spelled(line.letters))
-      if line.kind is :heading and block.scene is some(scene) and @numbers[scene] != "{scene + 1}" {
-        text.add(" #{@numbers[scene].lower_ascii()}#")
-      }
-
-      text.add("\n")
-    }
-
-    text.add("\n")
+  for line in @lines {
+    if line.kind is :transition and @lines.size > 1 { text.add("> ") }
+    text.add("{line.before}{spelled(line.letters)}{line.after}\n")
   }
 
   text
+}
+
+pub fn Drawn.fountain(self) -> Text { @blocks.map(block => block.fountain() + "\n").join("") }
+
+pub fn Drawn.follows_heading(self, at: Int) -> Bool {
+  at > 0 and @blocks[at - 1].lines[0].kind is :heading
+}
+
+// A heading in capitals needs no blank line above it, and nor does a paragraph under any heading.
+pub fn Drawn.needs_blank_above(self, at: Int) -> Bool {
+  first = @blocks[at].lines[0]
+  if first.kind is not :heading { return not @follows_heading(at) }
+  first.letters[0].text is not "I" | "E"
 }
 
 const invisibles = "\u{feff}\u{200b}\u{200e}\u{200f}\u{202a}\u{202c}\u{2060}\u{2069}\u{ad}\u{c}\0"

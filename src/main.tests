@@ -212,18 +212,34 @@ test "sections and synopses between paragraphs change nothing" (seed: u64) with 
   var rng = random.new(seed)
   script = drawn.script(edit rng)
   var text = ""
-  for paragraph in script.fountain().split_text("\n\n") {
+  for at, block in script.blocks {
+    if script.needs_blank_above(at) or not script.follows_heading(at) or rng.chance(0.5) {
+      text.add("\n")
+    }
+
     while rng.chance(0.4) {
       text.add(["# Act one\n", "= They meet.\n", "===\n\n"][rng.below(3)])
     }
 
-    // A heading needs no blank line below it.
-    text.add(
-      paragraph + if paragraph.starts_with("INT. ") and rng.chance(0.5) { "\n" } else { "\n\n" }
-    )
+    text.add(block.fountain())
   }
 
   with_tool(() => expect_pages_of(script, text))
+}
+
+test "the same scenes are found with no blank lines around headings" (seed: u64) with scenarios {
+  var rng = random.new(seed)
+  script = drawn.script(edit rng)
+  var text = ""
+  for at, block in script.blocks {
+    if script.needs_blank_above(at) { text.add("\n") }
+    text.add(block.fountain())
+  }
+
+  with_tool(() => {
+    expect_pages_of(script, text)
+    expect run_command("drawn") == CommandResult { stdout: model.scene_report(script) }
+  })
 }
 
 test "a script is measured as it looks, whatever was pasted into it" (seed: u64) with scenarios {

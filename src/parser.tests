@@ -51,3 +51,17 @@ test "a word processor's soft line break ends a line" {
   script = read_script("INT. A\n\nADE{each("\u{2028}", "\u{b}")}No.")
   expect script.scenes[0].paragraphs == [:speech("ADE", ["No."])]
 }
+
+test "a heading's two numbers have to be the same, apart from case" {
+  front = each("3", "03", "30", "3A")
+  end = each("3", "30", "3a", "3B", "3.")
+  text = "Rain.{each("\n\n", "\nWind.\n")}{front}. INT. CAR #{end}#"
+  if front == end.upper_ascii() {
+    expect read_script(text).scenes.map(scene => (scene.number, scene.heading))
+      == [(front, "INT. CAR")]
+  } else {
+    expect read_script(text) fails Problem {
+      message: "line 3: this heading is numbered {front} in front, but {end.upper_ascii()} at its end",
+    }
+  }
+}
