@@ -34,8 +34,11 @@ It exits with 1 if any day is over, with 2 if it can't use its input, with 3 if 
 and otherwise with 0.
 
 **A script** is UTF-8 text in a subset of Fountain, with a blank line between paragraphs.
-- A heading starts with `INT.`, `EXT.`, `EST.`, `INT./EXT.`, `I/E` or a single full stop, in
-  capitals or not. End it with `#12A#` to number it. Otherwise its number is its position.
+- A heading starts with `INT`, `EXT`, `INT/EXT`, `EXT/INT` or `I/E` and then a full stop or a space, or
+  with `EST.` or a single full stop. It may be in capitals or not.
+- End a heading with `#12A#` to number it. If it starts with `INT`, `EXT` or `I/E` in capitals, the
+  number can go in front instead, as in `3. INT. CAR` or `12A EXT. ROAD`. If it has both, they have to
+  be the same. Otherwise its number is its position.
 - A speech is a name in capitals, or after `@`, with dialogue and (parentheticals) below it.
 - A transition is in capitals and ends with `TO:`, or starts with `>`.
 - The rest is action, which `!` forces. A title page, `[[notes]]`, `/* cuts */`, `# sections` and

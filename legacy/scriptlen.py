@@ -8,7 +8,8 @@ from dataclasses import dataclass, field
 
 BYTES_PER_PAGE = 1200
 
-HEADING = re.compile(r"(INT|EXT|EST|I/E|INT/EXT)\.|(INT|EXT|I/E|INT/EXT) ")
+HEADING = re.compile(r"(INT|EXT|I/E|INT/EXT|EXT/INT)[. ]|EST\.")
+FRONT_NUMBER = re.compile(r"([0-9]+[A-Z]*)\.?\s+(?=INT|EXT|I/E)")
 SCENE_NUMBER = re.compile(r"#([0-9A-Za-z.-]+)#$")
 TITLE_PAGE = re.compile(r"(title|credit|authors?|source|draft date|contact):", re.IGNORECASE)
 COMMENT_START = re.compile(r"/\*|\[\[")
@@ -98,10 +99,10 @@ def _printed_lines(text):
 
 
 def _blocks(text):
-    """Yields each run of lines, with the number of its first. A heading always starts a new one."""
+    """Yields each run of lines, with the number of its first. A heading in capitals starts a new one."""
     first, lines = 0, []
     for number, line in _printed_lines(text):
-        if lines and (not line or HEADING.match(line)):
+        if lines and (not line or _is_heading_in_capitals(line)):
             yield first, lines
             lines = []
 
@@ -117,14 +118,29 @@ def _blocks(text):
 
 
 def _is_heading(line):
-    return bool(HEADING.match(line.upper())) or (line[0] == "." and line[1:2].isalnum())
+    """Whether a line that has no paragraph just above it is a heading."""
+    _, rest = _split_front_number(line)
+    return bool(HEADING.match(rest.upper())) or (line[0] == "." and line[1:2].isalnum())
+
+
+def _is_heading_in_capitals(line):
+    _, rest = _split_front_number(line)
+    return bool(HEADING.match(rest))
+
+
+def _split_front_number(line):
+    found = FRONT_NUMBER.match(line)
+    return (found.group(1), line[found.end() :]) if found else (None, line)
 
 
 def _scene(line, line_number, position):
-    heading, number = line.removeprefix("."), str(position)
+    front, heading = _split_front_number(line)
+    heading, end = heading.removeprefix("."), None
     if found := SCENE_NUMBER.search(heading):
-        heading, number = heading[: found.start()].rstrip(), found.group(1).upper()
-    return Scene(number, heading, line_number)
+        heading, end = heading[: found.start()].rstrip(), found.group(1).upper()
+    if front and end and front != end:
+        raise ScriptError(line_number, f"this heading is numbered {front} in front, but {end} at its end")
+    return Scene(front or end or str(position), heading, line_number)
 
 
 def _paragraph(lines):
