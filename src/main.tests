@@ -150,6 +150,25 @@ test "a heading whose two numbers differ is refused" with scenarios {
   })
 }
 
+fn doubt_on(line: Int) -> CommandResult {
+  refusal(
+    "script: line {line}: this could be action or a heading: "
+      + "! at its start makes it action, and a number at its end, such as #12#, makes it a heading"
+  )
+}
+
+test "a line that could be action or a heading is refused" with scenarios {
+  with_tool(() => {
+    write_file(
+      "script",
+      "INT. SHOP - DAY\n\nEst. 1962, says the sign.\n\nEXT. ROAD - DAY\n\nRain.\n",
+    )
+    expect run_command("script") == doubt_on(3)
+    write_file("script", "INT. SHOP - DAY\n\nShe waits.\n\n.45 on the table.\n")
+    expect run_command("script") == doubt_on(5)
+  })
+}
+
 // The rows of each page that --pages printed.
 fn pages_in(stdout: Str) -> List<List<Text>> {
   var found = List<List<Text>>()

@@ -65,3 +65,9 @@ test "a heading's two numbers have to be the same, apart from case" {
     }
   }
 }
+
+test "a doubtful line under a heading or inside a paragraph is text" {
+  script = read_script("INT. SHOP\nEST. 1962, says the sign.\n\nThe other sign:\nEST. 1970")
+  expect script.scenes.map(scene => scene.paragraphs)
+    == [[:action(["EST. 1962, says the sign."]), :action(["The other sign:", "EST. 1970"])]]
+}
