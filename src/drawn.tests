@@ -9,7 +9,13 @@ pub type Kind = heading | action | speaker | parenthetical | dialogue | transiti
 
 // One line of the script's file. `before` and `after` are marks, such as a number, that don't
 // print.
-pub data Typed { kind: Kind, letters: List<Letter>, before: Text = "", after: Text = "" }
+pub data Typed {
+  kind: Kind,
+  letters: List<Letter>,
+  before: Text = "",
+  after: Text = "",
+  is_doubtful: Bool = false,
+}
 
 // A heading, a speech, a transition or a paragraph of action.
 pub data Block { scene: Int?, lines: List<Typed> }
@@ -49,6 +55,12 @@ const near_headings: List<Text> = [
 
 pub fn one_of(edit rng: Rng, texts: [Text]) -> Text { texts[rng.below(texts.size)] }
 
+// The start of a line that could be action or a heading.
+pub fn doubtful_start(edit rng: Rng) -> Text {
+  est = one_of(edit rng, ["EST.", "Est.", "est.", "eST."]) + " ".repeat(rng.below(3))
+  "{one_of(edit rng, [est, "."])}{rng.below(10)}"
+}
+
 // Usually up to `usual`, and now and then up to `rare`.
 fn some_count(edit rng: Rng, usual: Int, rare: Int) -> Int {
   1 + rng.below(if rng.chance(0.1) { rare } else { usual })
@@ -78,26 +90,30 @@ fn typed(edit rng: Rng, kind: Kind) -> Typed {
     :action | :dialogue => words(edit rng, small_letters, count)
   }
 
-  if kind is :action | :dialogue and rng.chance(0.05) {
+  if kind is not :action | :dialogue or rng.chance(0.9) { return Typed { kind, letters } }
+  if rng.chance(0.5) {
     return Typed { kind, letters: ascii(one_of(edit rng, near_headings)) + letters }
   }
 
-  Typed { kind, letters }
+  Typed { kind, letters: ascii("{doubtful_start(edit rng)}a") + letters, is_doubtful: true }
 }
 
 // The number is typed at either end, or both. If the parser should work it out, it may be at
 // neither.
 fn heading(edit rng: Rng, number: Str, is_implied: Bool) -> Typed {
   place = one_of(edit rng, places) + one_of(edit rng, [". ", " "])
-  start = if rng.chance(0.7) { place } else { one_of(edit rng, [place.lower_ascii(), "EST. "]) }
+  doubtful = doubtful_start(edit rng)
+  others = [place.lower_ascii(), "EST. ", ".", doubtful]
+  start = if rng.chance(0.6) { place } else { one_of(edit rng, others) }
   var line = typed(edit rng, :heading)
-  line.letters = ascii(start) + line.letters
-  if is_implied and rng.chance(0.7) { return line }
+  line.letters = ascii(start.trim_prefix(".")) + line.letters
+  if start.starts_with(".") { line.before = "." }
+  if is_implied and start != doubtful and rng.chance(0.7) { return line }
   if start == place and rng.chance(0.6) {
     line.before = "{number}{one_of(edit rng, [" ", ". ", "   ", ".\t", "\u{a0}"])}"
   }
 
-  if line.before == "" or rng.chance(0.3) { line.after = " #{number.lower_ascii()}#" }
+  if line.before is "" | "." or rng.chance(0.3) { line.after = " #{number.lower_ascii()}#" }
   line
 }
 
@@ -121,6 +137,7 @@ fn paragraph(edit rng: Rng) -> List<Typed> {
     lines.push(typed(edit rng, kind))
   }
 
+  if lines[0].is_doubtful { lines[0].before = "!" }
   lines
 }
 
@@ -162,7 +179,8 @@ pub fn Drawn.follows_heading(self, at: Int) -> Bool {
 pub fn Drawn.needs_blank_above(self, at: Int) -> Bool {
   first = @blocks[at].lines[0]
   if first.kind is not :heading { return not @follows_heading(at) }
-  first.letters[0].text is not "I" | "E"
+  start = spelled(first.letters.first_items(3))
+  first.before == "." or start is not "INT" | "EXT" | "I/E" | "EST"
 }
 
 const invisibles = "\u{feff}\u{200b}\u{200e}\u{200f}\u{202a}\u{202c}\u{2060}\u{2069}\u{ad}\u{c}\0"

@@ -251,13 +251,26 @@ test "the same scenes are found with no blank lines around headings" (seed: u64)
   script = drawn.script(edit rng)
   var text = ""
   for at, block in script.blocks {
-    if script.needs_blank_above(at) { text.add("\n") }
-    text.add(block.fountain())
+    // Right under a heading, doubtful action needs no ! either.
+    lines = block.fountain()
+    text.add(if script.needs_blank_above(at) { "\n{lines}" } else { lines.trim_prefix("!") })
   }
 
   with_tool(() => {
     expect_pages_of(script, text)
     expect run_command("drawn") == CommandResult { stdout: model.scene_report(script) }
+  })
+}
+
+test "a doubtful line is refused wherever it could start a scene" (seed: u64) with scenarios {
+  var rng = random.new(seed)
+  blocks = drawn.script(edit rng).blocks.map(block => block.fountain() + "\n")
+  at = rng.below(blocks.size + 1)
+  above = blocks[..at].join("") + drawn.one_of(edit rng, ["", "# Act two\n", "[[check]]\n"])
+  line = drawn.doubtful_start(edit rng) + drawn.one_of(edit rng, ["", " #1", " #1# MARINA", "62."])
+  with_tool(() => {
+    write_file("script", "{above}{line}\n{blocks[at..].join("")}")
+    expect run_command("script") == doubt_on(above.count("\n") + 1)
   })
 }
 
