@@ -5,10 +5,6 @@
   first". So legacy/scriptlen.py was written first, to that description, and its script format and
   its 1,200 bytes to a page are guesses. To use another, change src/parser.py, its only caller.
   It would need the same rules for open comments, synopses and `>`, which are kept in that module.
-- **Should headings be recognized more strictly?** `Est. 1962, says the sign`, `.45 on
-  the table` and a line `EST. 1962` inside a paragraph each start a scene. Nothing warns of it, and
-  later scenes that have no `#12#` get other numbers, so a day can be added up from the wrong scenes.
-  A doubtful line could be refused instead.
 - **Should an inserted scene use up a number?** With no numbers but `#1A#`, three scenes are 1, 1A and 3.
   A crew might call the last one 2.
 - **Is `#EndSARS trends` a section?** It is at the start of a paragraph, as in Fountain, so that line is
@@ -42,6 +38,9 @@
   speech. Any other needs one.
 - A number in front is digits, any capital letters, an optional full stop and at least one space, which
   may be a no-break space. So `3.INT. CAR` and `12a EXT. ROAD` are text.
+- A doubtful line is still refused if only sections, synopses or comments are between it and the blank
+  line above. Where it's text, it's read like any other, so in capitals right under a heading it can be
+  a speaker's name.
 - Scene numbers are compared as they're spelled, apart from case, so `03` isn't `3`.
 
 **Lines**

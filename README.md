@@ -39,6 +39,9 @@ and otherwise with 0.
 - End a heading with `#12A#` to number it. If it starts with `INT`, `EXT` or `I/E` in capitals, the
   number can go in front instead, as in `3. INT. CAR` or `12A EXT. ROAD`. If it has both, they have to
   be the same. Otherwise its number is its position.
+- A line that starts with `EST.` and a digit, or a full stop and a digit, is doubtful: `Est. 1962, says
+  the sign.` or `.45 on the table.` After a blank line or at the script's start, it's refused until `!`
+  makes it action or a `#12#` at its end makes it a heading. Anywhere else, it's text.
 - A speech is a name in capitals, or after `@`, with dialogue and (parentheticals) below it.
 - A transition is in capitals and ends with `TO:`, or starts with `>`.
 - The rest is action, which `!` forces. A title page, `[[notes]]`, `/* cuts */`, `# sections` and

@@ -10,6 +10,7 @@ BYTES_PER_PAGE = 1200
 
 HEADING = re.compile(r"(INT|EXT|I/E|INT/EXT|EXT/INT)[. ]|EST\.")
 FRONT_NUMBER = re.compile(r"([0-9]+[A-Z]*)\.?\s+(?=INT|EXT|I/E)")
+DOUBTFUL = re.compile(r"(EST\.\s*|\.)[0-9]", re.IGNORECASE)
 SCENE_NUMBER = re.compile(r"#([0-9A-Za-z.-]+)#$")
 TITLE_PAGE = re.compile(r"(title|credit|authors?|source|draft date|contact):", re.IGNORECASE)
 COMMENT_START = re.compile(r"/\*|\[\[")
@@ -50,6 +51,9 @@ def parse(text):
     for index, (line_number, lines) in enumerate(_blocks(text)):
         if index == 0 and TITLE_PAGE.match(lines[0]):
             continue
+        if _is_doubtful(lines[0]):
+            advice = "! at its start makes it action, and a number at its end, such as #12#, makes it a heading"
+            raise ScriptError(line_number, f"this could be action or a heading: {advice}")
         if _is_heading(lines[0]):
             script.scenes.append(_scene(lines[0], line_number, len(script.scenes) + 1))
             paragraphs = script.scenes[-1].paragraphs
@@ -125,7 +129,12 @@ def _is_heading(line):
 
 def _is_heading_in_capitals(line):
     _, rest = _split_front_number(line)
-    return bool(HEADING.match(rest))
+    return bool(HEADING.match(rest)) and not _is_doubtful(line)
+
+
+def _is_doubtful(line):
+    """Whether a line reads as well as action as a heading, as "Est. 1962" and ".45 on the table" do."""
+    return bool(DOUBTFUL.match(line)) and not SCENE_NUMBER.search(line)
 
 
 def _split_front_number(line):
