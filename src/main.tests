@@ -169,6 +169,66 @@ test "a line that could be action or a heading is refused" with scenarios {
   })
 }
 
+test "an inserted scene doesn't use up a number" with scenarios {
+  with_tool(() => {
+    write_file(
+      "script",
+      "INT. A - DAY\n\nOne.\n\nINT. B - DAY #1A#\n\nTwo.\n\nINT. C - DAY\n\nThree.\n\n"
+        + "INT. D - DAY #20#\n\nFour.\n\nINT. E - DAY #20A#\n\nFive.\n\nINT. F - DAY\n\nSix.\n",
+    )
+    write_file("days", "day,allowance,scenes\nMon,4/8,1 1A 2 21\n")
+    stdout = """
+      Scene  Lines  Old  New  Change  Heading
+      1          3  1/8  1/8       0  INT. A - DAY
+      1A         4  1/8  1/8       0  INT. B - DAY
+      2          4  1/8  1/8       0  INT. C - DAY
+      20         4  1/8  1/8       0  INT. D - DAY
+      20A        4  1/8  1/8       0  INT. E - DAY
+      21         4  1/8  1/8       0  INT. F - DAY
+      Total     23  6/8  6/8       0
+
+      Day  Allowance  Old  New  Change  Verdict  Scenes
+      Mon        4/8  4/8  4/8       0  fits     1 1A 2 21
+
+      Days over their allowance: 0 of 1.
+      Scenes not scheduled: 20 20A
+
+      """
+    expect run_command("script days") == CommandResult { stdout }
+  })
+}
+
+test "numbers go on from doubtful headings that are settled by theirs" with scenarios {
+  with_tool(() => {
+    write_file(
+      "script",
+      "INT. SHOP - DAY\nEST. 1962, says the sign.\n\n!.45 on the table.\n\n"
+        + "The other sign:\nEST. 1970\n\nEST. 14 MARINA - DAY #7#\n\nRain.\n\n"
+        + ".12 BROAD STREET #8#\n\nSun.\n\nEST. LAGOS - NIGHT\n\nLights.\n",
+    )
+    stdout = """
+      Scene  Lines  Old  New  Change  Heading
+      1          8  1/8  1/8       0  INT. SHOP - DAY
+      7          4  1/8  1/8       0  EST. 14 MARINA - DAY
+      8          4  1/8  1/8       0  12 BROAD STREET
+      9          4  1/8  1/8       0  EST. LAGOS - NIGHT
+      Total     20  4/8  4/8       0
+
+      """
+    expect run_command("script") == CommandResult { stdout }
+  })
+}
+
+test "a number that a scene above was given can't be written on another" with scenarios {
+  with_tool(() => {
+    write_file(
+      "script",
+      "INT. A - DAY #5#\n\nOne.\n\nINT. B - DAY\n\nTwo.\n\nINT. C - DAY #6#\n\nThree.\n",
+    )
+    expect run_command("script") == refusal("script: line 9: there's already a scene 6")
+  })
+}
+
 // The rows of each page that --pages printed.
 fn pages_in(stdout: Str) -> List<List<Text>> {
   var found = List<List<Text>>()
