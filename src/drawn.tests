@@ -148,9 +148,22 @@ pub fn script(edit rng: Rng) -> Drawn {
     blocks.push(Block { scene: none, lines: paragraph(edit rng) })
   }
 
+  // The numbers count on from the last that's all digits, or jump up or down to a fresh run.
+  var next = 1, jumps: List<Int> = [19, 40, 98, 200, 998]
+  rng.shuffle(edit jumps)
   for scene in 0..1 + rng.below(10) {
-    number = if rng.chance(0.3) { "{scene}{one_of(edit rng, ["A", "AB"])}" } else { "{scene + 1}" }
-    blocks.push(Block { scene, lines: [heading(edit rng, number, number == "{scene + 1}")] })
+    var number: Text = "{next}", is_implied = false
+    if rng.chance(0.3) {
+      number = "{scene}{one_of(edit rng, ["A", "AB"])}"
+    } else if rng.chance(0.2) and jumps.pop() is some(jump) {
+      number = "{jump}"
+      next = jump + 1
+    } else {
+      is_implied = true
+      next += 1
+    }
+
+    blocks.push(Block { scene, lines: [heading(edit rng, number, is_implied)] })
     numbers.push(number)
     for _ in 0..rng.below(7) { blocks.push(Block { scene, lines: paragraph(edit rng) }) }
   }

@@ -1,4 +1,6 @@
 // These tests call the real Python.
+import random
+import ./drawn
 
 test "each kind of paragraph comes across, with its tone marks" {
   script = read_script("FADE IN:\n\nINT. BUKA #4a#\n\nRain.\n\nỌLÁ\n(low)\nẸ ṣé.\n\nCUT TO:\n")
@@ -71,3 +73,32 @@ test "a doubtful line under a heading or inside a paragraph is text" {
   expect script.scenes.map(scene => scene.paragraphs)
     == [[:action(["EST. 1962, says the sign."]), :action(["The other sign:", "EST. 1970"])]]
 }
+
+fn numbers_in(text: Str) -> List<Text> { read_script(text).scenes.map(scene => scene.number) }
+
+test "putting in a lettered scene anywhere changes no other scene's number" (seed: u64) {
+  var rng = random.new(seed)
+  script = drawn.script(edit rng)
+  blocks = script.blocks.map(block => block.fountain() + "\n")
+  at = rng.below(blocks.size + 1)
+  heading = drawn.one_of(edit rng, ["7Z. INT. NEW", "INT. NEW #7Z#", ".NEW #z7#"])
+  numbers = numbers_in("{blocks[..at].join("")}{heading}\n\n{blocks[at..].join("")}")
+  expect numbers.size == script.numbers.size + 1
+  expect numbers.filter(number => not number.has('Z')) == numbers_in(script.fountain())
+}
+
+test "only a number that's all digits is counted on from, however long it is" {
+  (written, next) = each(
+    ("0", "1"),
+    ("007", "8"),
+    ("099", "100"),
+    ("1909", "1910"),
+    ("A", "1"),
+    ("4.1", "1"),
+    ("4-5", "1"),
+    ("-4", "1"),
+  )
+  expect numbers_in("INT. A #{written}#\nINT. B") == [written, next]
+}
+
+expect numbers_in("{"9".repeat(5000)} INT. A\nINT. B")[1] == "1" + "0".repeat(5000)
