@@ -5,8 +5,6 @@
   first". So legacy/scriptlen.py was written first, to that description, and its script format and
   its 1,200 bytes to a page are guesses. To use another, change src/parser.py, its only caller.
   It would need the same rules for open comments, synopses and `>`, which are kept in that module.
-- **Should an inserted scene use up a number?** With no numbers but `#1A#`, three scenes are 1, 1A and 3.
-  A crew might call the last one 2.
 - **Is `#EndSARS trends` a section?** It is at the start of a paragraph, as in Fountain, so that line is
   dropped unless it has a `!`. Sections could need a space after their `#` instead.
 - **Is a name with a blank line below it still a speaker?** It's action, as in Fountain, and so are its
@@ -31,6 +29,7 @@
 6. Nothing that we wrote is lost or repeated in the layout, and nothing runs off the page.
 7. A heading is measured, numbered and kept off the foot of a page in the same way, whichever end its
    number is on.
+8. Putting in a scene with a lettered number never changes another scene's number.
 
 ## Other rules
 **Headings**
@@ -41,7 +40,8 @@
 - A doubtful line is still refused if only sections, synopses or comments are between it and the blank
   line above. Where it's text, it's read like any other, so in capitals right under a heading it can be
   a speaker's name.
-- Scene numbers are compared as they're spelled, apart from case, so `03` isn't `3`.
+- Scene numbers are compared as they're spelled, apart from case, so `03` isn't `3`. A scene with no
+  number that follows `03` is `4`. One such as `4.1` or `4-5` is passed over, as `4A` is.
 
 **Lines**
 - A title page is left out only if its first line starts with `Title:`, `Credit:`, `Author:`, `Authors:`,

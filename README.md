@@ -38,7 +38,9 @@ and otherwise with 0.
   with `EST.` or a single full stop. It may be in capitals or not.
 - End a heading with `#12A#` to number it. If it starts with `INT`, `EXT` or `I/E` in capitals, the
   number can go in front instead, as in `3. INT. CAR` or `12A EXT. ROAD`. If it has both, they have to
-  be the same. Otherwise its number is its position.
+  be the same.
+- A scene with no number takes one more than the nearest above it whose number is all digits, or else 1.
+  So the scene after 1 and 1A is 2, and the one after `#20#` is 21.
 - A line that starts with `EST.` and a digit, or a full stop and a digit, is doubtful: `Est. 1962, says
   the sign.` or `.45 on the table.` After a blank line or at the script's start, it's refused until `!`
   makes it action or a `#12#` at its end makes it a heading. Anywhere else, it's text.

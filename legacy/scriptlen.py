@@ -48,6 +48,7 @@ class Script:
 def parse(text):
     script = Script()
     paragraphs = script.opening
+    last_whole = "0"  # The latest scene number that's all digits.
     for index, (line_number, lines) in enumerate(_blocks(text)):
         if index == 0 and TITLE_PAGE.match(lines[0]):
             continue
@@ -55,8 +56,11 @@ def parse(text):
             advice = "! at its start makes it action, and a number at its end, such as #12#, makes it a heading"
             raise ScriptError(line_number, f"this could be action or a heading: {advice}")
         if _is_heading(lines[0]):
-            script.scenes.append(_scene(lines[0], line_number, len(script.scenes) + 1))
-            paragraphs = script.scenes[-1].paragraphs
+            scene = _scene(lines[0], line_number, last_whole)
+            if scene.number.isdigit():
+                last_whole = scene.number
+            script.scenes.append(scene)
+            paragraphs = scene.paragraphs
             lines = lines[1:]
         if lines:
             paragraphs.append(_paragraph(lines))
@@ -142,14 +146,21 @@ def _split_front_number(line):
     return (found.group(1), line[found.end() :]) if found else (None, line)
 
 
-def _scene(line, line_number, position):
+def _scene(line, line_number, last_whole):
     front, heading = _split_front_number(line)
     heading, end = heading.removeprefix("."), None
     if found := SCENE_NUMBER.search(heading):
         heading, end = heading[: found.start()].rstrip(), found.group(1).upper()
     if front and end and front != end:
         raise ScriptError(line_number, f"this heading is numbered {front} in front, but {end} at its end")
-    return Scene(front or end or str(position), heading, line_number)
+    return Scene(front or end or _one_more(last_whole), heading, line_number)
+
+
+def _one_more(digits):
+    # This carries by hand, since int() raises an error on a very long number.
+    head = ("0" + digits).rstrip("9")
+    nines = len(digits) + 1 - len(head)
+    return f"{head[:-1]}{int(head[-1]) + 1}{'0' * nines}".lstrip("0")
 
 
 def _paragraph(lines):

@@ -8,11 +8,11 @@ def paragraphs(text):
 
 
 class Parsing(unittest.TestCase):
-    def test_scenes_are_numbered_by_position_unless_they_say(self):
+    def test_scenes_are_numbered_in_order_unless_they_say(self):
         script = parse("INT. BUKA - DAY\n\next. road - day #1a#\n\n.FLASHBACK\n\n...and so on")
         self.assertEqual(
             [(scene.number, scene.heading, scene.line) for scene in script.scenes],
-            [("1", "INT. BUKA - DAY", 1), ("1A", "ext. road - day", 3), ("3", "FLASHBACK", 5)],
+            [("1", "INT. BUKA - DAY", 1), ("1A", "ext. road - day", 3), ("2", "FLASHBACK", 5)],
         )
 
     def test_a_heading_in_capitals_needs_no_blank_lines(self):

@@ -28,8 +28,8 @@ expect read_script("INT. A\n[[") fails Problem {
   message: "line 2: a comment is never closed with ]]",
 }
 
-expect read_script("INT. A #2#\nINT. B") fails Problem {
-  message: "line 2: there's already a scene 2",
+expect read_script("INT. A #2#\nINT. B #1#\nINT. C") fails Problem {
+  message: "line 3: there's already a scene 2",
 }
 
 test "a note that's left open doesn't run on to the end of the next one" {
