@@ -102,3 +102,9 @@ test "only a number that's all digits is counted on from, however long it is" {
 }
 
 expect numbers_in("{"9".repeat(5000)} INT. A\nINT. B")[1] == "1" + "0".repeat(5000)
+
+test "a line of action that starts with a hashtag isn't a section" {
+  script = read_script("INT. A\n#EndSARS trends on every phone.\n\n#\n\n#1 on the list is rice.")
+  expect script.scenes[0].paragraphs
+    == [:action(["#EndSARS trends on every phone."]), :action(["#1 on the list is rice."])]
+}
