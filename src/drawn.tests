@@ -39,8 +39,8 @@ const capitals: List<Letter> =
 // A heading that starts with one of these may have its number in front.
 const places: List<Text> = ["INT", "EXT", "I/E", "INT/EXT", "EXT/INT", "INT./EXT", "EXT./INT"]
 
-// Action or dialogue may start with one of these, and not be a heading.
-const near_headings: List<Text> = [
+// Action or dialogue may start with one of these, and not be a heading or a section.
+const near_misses: List<Text> = [
   "2 ext. a",
   "3. Int. a",
   "3 EST. a",
@@ -51,6 +51,9 @@ const near_headings: List<Text> = [
   "3 INTO a",
   "EXT/INTO a",
   "SCENE 4: INT. a",
+  "#a",
+  "###a",
+  "#1 a",
 ]
 
 pub fn one_of(edit rng: Rng, texts: [Text]) -> Text { texts[rng.below(texts.size)] }
@@ -92,7 +95,7 @@ fn typed(edit rng: Rng, kind: Kind) -> Typed {
 
   if kind is not :action | :dialogue or rng.chance(0.9) { return Typed { kind, letters } }
   if rng.chance(0.5) {
-    return Typed { kind, letters: ascii(one_of(edit rng, near_headings)) + letters }
+    return Typed { kind, letters: ascii(one_of(edit rng, near_misses)) + letters }
   }
 
   Typed { kind, letters: ascii("{doubtful_start(edit rng)}a") + letters, is_doubtful: true }

@@ -47,3 +47,18 @@ test "a forced transition of two lines isn't a speech" {
   expect lines_of("INT. A\n\n> FADE OUT.\n> THE END")[1..].map(line => line.indented())
     == ["FADE OUT.".pad_start(60), "THE END".pad_start(60)]
 }
+
+const punctuation = " !\"#$%&'()*+,-./:;<=>?@[\\]^_`\{|}~"
+
+test "whatever marks a line starts with, it's set unless it's a section or a synopsis" {
+  above = each("", "INT. A\n", "INT. A\n\n", "INT. A\n\nADE\n")
+  for first in punctuation.chars {
+    for second in punctuation.chars {
+      start = "{first}{second}"
+      if start is "[[" | "/*" { continue }
+      is_dropped = not above.ends_with("ADE\n") and (start == "# " or start.trim().starts_with("="))
+      lines = lines_of("{above}{start}rain\n\nINT. B")
+      expect (start, lines.any(line => line.text.ends_with("rain"))) == (start, not is_dropped)
+    }
+  }
+}

@@ -297,7 +297,8 @@ test "sections and synopses between paragraphs change nothing" (seed: u64) with 
     }
 
     while rng.chance(0.4) {
-      text.add(["# Act one\n", "= They meet.\n", "===\n\n"][rng.below(3)])
+      sections: List<Text> = ["# Act one\n", "###\tThe row\n", "#\u{a0}Two\n", "#\n", "##\n\n"]
+      text.add(drawn.one_of(edit rng, sections + ["= They meet.\n", "===\n\n"]))
     }
 
     text.add(block.fountain())
