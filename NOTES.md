@@ -5,8 +5,6 @@
   first". So legacy/scriptlen.py was written first, to that description, and its script format and
   its 1,200 bytes to a page are guesses. To use another, change src/parser.py, its only caller.
   It would need the same rules for open comments, synopses and `>`, which are kept in that module.
-- **Is `#EndSARS trends` a section?** It is at the start of a paragraph, as in Fountain, so that line is
-  dropped unless it has a `!`. Sections could need a space after their `#` instead.
 - **Is a name with a blank line below it still a speaker?** It's action, as in Fountain, and so are its
   words. So it can end a page, and the speech wraps at 60 columns and looks short.
 - **Should a scene on no day change the exit code?** It's only listed. If a schedule has a fourth column,
@@ -30,6 +28,7 @@
 7. A heading is measured, numbered and kept off the foot of a page in the same way, whichever end its
    number is on.
 8. Putting in a scene with a lettered number never changes another scene's number.
+9. A line that's neither a section, a synopsis, a comment nor part of a title page is never dropped.
 
 ## Other rules
 **Headings**
@@ -59,8 +58,8 @@
 - Names wrap at 38 columns, and headings and transitions at 60.
 - Fountain's emphasis, centering, dual dialogue and forced page breaks (`===`) aren't applied. Their
   marks count as text, except that a paragraph's leading `>` makes all its lines a transition.
-- A line that starts with `#` or `=`, such as `===`, is dropped if it comes after a blank line or a
-  heading. Inside a paragraph, it's text.
+- Any line that starts with `=`, such as `===`, is a synopsis. A section or a synopsis is dropped if it
+  comes after a blank line or a heading. Inside a paragraph, it's text.
 
 **Page breaks**
 - One blank line separates paragraphs, except at the top of a page.

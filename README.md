@@ -47,7 +47,8 @@ and otherwise with 0.
 - A speech is a name in capitals, or after `@`, with dialogue and (parentheticals) below it.
 - A transition is in capitals and ends with `TO:`, or starts with `>`.
 - The rest is action, which `!` forces. A title page, `[[notes]]`, `/* cuts */`, `# sections` and
-  `= synopses` aren't printed.
+  `= synopses` aren't printed. A section needs a space or the line's end after its run of `#`, so
+  `#EndSARS` is text.
 
 **A schedule** is CSV with the columns `day`, `allowance` and `scenes`, as in `Mon,4 2/8,1 2 12A`.
 

@@ -12,6 +12,7 @@ HEADING = re.compile(r"(INT|EXT|I/E|INT/EXT|EXT/INT)[. ]|EST\.")
 FRONT_NUMBER = re.compile(r"([0-9]+[A-Z]*)\.?\s+(?=INT|EXT|I/E)")
 DOUBTFUL = re.compile(r"(EST\.\s*|\.)[0-9]", re.IGNORECASE)
 SCENE_NUMBER = re.compile(r"#([0-9A-Za-z.-]+)#$")
+SECTION_OR_SYNOPSIS = re.compile(r"#+(\s|$)|=")
 TITLE_PAGE = re.compile(r"(title|credit|authors?|source|draft date|contact):", re.IGNORECASE)
 COMMENT_START = re.compile(r"/\*|\[\[")
 COMMENT_END = {"/*": "*/", "[[": "]]"}
@@ -116,7 +117,7 @@ def _blocks(text):
 
         # Sections (#) and synopses (=) aren't printed. Inside a paragraph, those marks are text.
         is_inside_paragraph = len(lines) > 1 or (lines and not _is_heading(lines[0]))
-        if not line or (line[0] in "#=" and not is_inside_paragraph):
+        if not line or (SECTION_OR_SYNOPSIS.match(line) and not is_inside_paragraph):
             continue
         if not lines:
             first = number
