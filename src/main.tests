@@ -229,6 +229,31 @@ test "a number that a scene above was given can't be written on another" with sc
   })
 }
 
+test "a title page that starts with Episode: isn't printed" with scenarios {
+  with_tool(() => {
+    write_file(
+      "script",
+      "Episode: 4\nTitle: Balogun Market\n\n# Act one\n\n"
+        + "1. INT. SHOP - DAY\n#EndSARS trends on every phone.\n\n## The row\n\n#\n\n"
+        + "#1 on the list is rice.\n\n2 EXT. ROAD - DAY\n\nRain.\n",
+    )
+    stdout = """
+      -------------------------- page 1 --------------------------
+      INT. SHOP - DAY
+
+      #EndSARS trends on every phone.
+
+      #1 on the list is rice.
+
+      EXT. ROAD - DAY
+
+      Rain.
+
+      """
+    expect run_command("script --pages") == CommandResult { stdout }
+  })
+}
+
 // The rows of each page that --pages printed.
 fn pages_in(stdout: Str) -> List<List<Text>> {
   var found = List<List<Text>>()
