@@ -360,6 +360,22 @@ test "a doubtful line is refused wherever it could start a scene" (seed: u64) wi
   })
 }
 
+const title_keys: List<Text> = [
+  "Title", "Episode", "Series", "Credit", "Author", "Authors", "Source", "Draft date", "Contact",
+]
+
+test "a title page changes nothing, whichever key comes first" (seed: u64) with scenarios {
+  var rng = random.new(seed)
+  script = drawn.script(edit rng)
+  var title_page = ""
+  for key in rng.sample(title_keys, rng.between(1, 4)) {
+    title_page.add(drawn.one_of(edit rng, [key, key.upper_ascii(), key.lower_ascii()]))
+    title_page.add(drawn.one_of(edit rng, [": 4\n", ":Eko\n", ":\n  EST. 1962\nBlue pages\n"]))
+  }
+
+  with_tool(() => expect_pages_of(script, "{title_page}\n{script.fountain()}"))
+}
+
 test "a script is measured as it looks, whatever was pasted into it" (seed: u64) with scenarios {
   var rng = random.new(seed)
   script = drawn.script(edit rng)

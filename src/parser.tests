@@ -108,3 +108,9 @@ test "a line of action that starts with a hashtag isn't a section" {
   expect script.scenes[0].paragraphs
     == [:action(["#EndSARS trends on every phone."]), :action(["#1 on the list is rice."])]
 }
+
+test "only a key in the script's first line starts a title page" {
+  first = each("Series of shots:", "Episodes: 4", "Episode 4")
+  expect read_script("{first}\n\nSeries: Eko\n\nINT. A").opening
+    == [:action([first]), :action(["Series: Eko"])]
+}
