@@ -43,8 +43,9 @@
   number that follows `03` is `4`. One such as `4.1` or `4-5` is passed over, as `4A` is.
 
 **Lines**
-- A title page is left out only if its first line starts with `Title:`, `Credit:`, `Author:`, `Authors:`,
-  `Source:`, `Draft date:` or `Contact:`.
+- A title page is left out only if its first line starts with `Title:`, `Episode:`, `Series:`, `Credit:`,
+  `Author:`, `Authors:`, `Source:`, `Draft date:` or `Contact:`, in any case. It runs to the first blank
+  line, or to a heading that needs none above it.
 - Lines break at spaces, and not at hyphens. A word that's wider than its line is cut at the margin.
 - The writer's own line breaks and runs of spaces are kept, and a tab is one space. A word processor's
   soft line break counts as a line break.

@@ -46,9 +46,10 @@ and otherwise with 0.
   makes it action or a `#12#` at its end makes it a heading. Anywhere else, it's text.
 - A speech is a name in capitals, or after `@`, with dialogue and (parentheticals) below it.
 - A transition is in capitals and ends with `TO:`, or starts with `>`.
-- The rest is action, which `!` forces. A title page, `[[notes]]`, `/* cuts */`, `# sections` and
-  `= synopses` aren't printed. A section needs a space or the line's end after its run of `#`, so
-  `#EndSARS` is text.
+- The rest is action, which `!` forces.
+- A title page, which starts with a key such as `Title:`, `Episode:` or `Series:`, isn't printed. Nor are
+  `[[notes]]`, `/* cuts */`, `# sections` and `= synopses`. A section needs a space or the line's end
+  after its run of `#`, so `#EndSARS` is text.
 
 **A schedule** is CSV with the columns `day`, `allowance` and `scenes`, as in `Mon,4 2/8,1 2 12A`.
 

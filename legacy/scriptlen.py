@@ -13,7 +13,7 @@ FRONT_NUMBER = re.compile(r"([0-9]+[A-Z]*)\.?\s+(?=INT|EXT|I/E)")
 DOUBTFUL = re.compile(r"(EST\.\s*|\.)[0-9]", re.IGNORECASE)
 SCENE_NUMBER = re.compile(r"#([0-9A-Za-z.-]+)#$")
 SECTION_OR_SYNOPSIS = re.compile(r"#+(\s|$)|=")
-TITLE_PAGE = re.compile(r"(title|credit|authors?|source|draft date|contact):", re.IGNORECASE)
+TITLE_PAGE = re.compile(r"(title|episode|series|credit|authors?|source|draft date|contact):", re.IGNORECASE)
 COMMENT_START = re.compile(r"/\*|\[\[")
 COMMENT_END = {"/*": "*/", "[[": "]]"}
 
