@@ -114,11 +114,14 @@ def _blocks(text):
         if lines and (not line or _is_heading_in_capitals(line)):
             yield first, lines
             lines = []
+        if not line:
+            continue
 
         # Sections (#) and synopses (=) aren't printed. Inside a paragraph, those marks are text.
-        is_inside_paragraph = len(lines) > 1 or (lines and not _is_heading(lines[0]))
-        if not line or (SECTION_OR_SYNOPSIS.match(line) and not is_inside_paragraph):
-            continue
+        if SECTION_OR_SYNOPSIS.match(line):
+            is_inside_paragraph = len(lines) > 1 or (lines and not _is_heading(lines[0]))
+            if not is_inside_paragraph:
+                continue
         if not lines:
             first = number
         lines.append(line)
