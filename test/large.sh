@@ -8,6 +8,8 @@ days = "".join(f"Day {day},4/8,{2 * day - 1} {2 * day}\n" for day in range(1, 10
 files = {
     "series": scene * 20_000,
     "days": "day,allowance,scenes\n" + days,
+    "numbers": "".join(f"{n}A. INT. A\n\n#tag\n\nEXT/INT B\n\n" for n in range(10_000)),
+    "digits": "9" * 1_000_000 + " INT. A\n\n" + "9" * 60 * 20_000,
     "word": "INT. A\n\n" + "x" * 60 * 20_000,
     "accents": "INT. A\n\na" + "\u0301" * 1_000_000,
     "name": "INT. A\n\nADE" + " " * 1_000_000 + "B\n" + "No.\n" * 100_000,
@@ -21,6 +23,11 @@ PYTHON
 timeout 60 "$PROGRAM" series days > out
 grep -q '^Total  *[0-9]*  *2500  *5000  *+2500$' out
 grep -qx 'Days over their allowance: 0 of 10000.' out
+
+timeout 60 "$PROGRAM" numbers > out
+grep -q '^10000 .* EXT/INT B$' out
+timeout 60 "$PROGRAM" digits > out
+grep -q '^Total  *20002 ' out
 
 timeout 60 "$PROGRAM" word > out
 grep -q '^Total  *20002 ' out
