@@ -1,22 +1,9 @@
 # Notes
 
 ## Open questions
-- **Is this the room's Python module?** None came with the spec, which says that it's "written
-  first". So legacy/scriptlen.py was written first, to that description, and its script format and
-  its 1,200 bytes to a page are guesses. To use another, change src/parser.py, its only caller.
-  It would need the same rules for open comments, synopses and `>`, which are kept in that module.
-- **Is a name with a blank line below it still a speaker?** It's action, as in Fountain, and so are its
-  words. So it can end a page, and the speech wraps at 60 columns and looks short.
-- **Should a scene on no day change the exit code?** It's only listed. If a schedule has a fourth column,
-  `Mon,4,1,2` without quotes puts scene 2 in that column, and that list is the only sign.
-- **Is this the room's page?** The spec gives no sizes. A page is 56 lines of A4, so an eighth is
-  seven lines. Action is 60 columns wide, and dialogue 35.
-- **Should a scene round up?** It rounds to the nearest eighth, as the old estimate does, so that
-  rounding alone doesn't make a day look fuller.
-- **Is the heading of an empty scene stranded, if it ends a page?** It has nothing to be parted
-  from. It's still moved down to the next page, unless it ends the script or its page is all headings
-  and names, as in an outline. So is a name whose speech has nothing to print. After a page's worth
-  of empty scenes, a page can also end with just a name, its parenthetical and (MORE).
+- **Should `!` work inside a paragraph?** A line in capitals such as `2 EXT CORDS, PLEASE` starts a scene
+  even in the middle of a speech, as `EXT CORDS` does. A `!` stops that, but it's printed unless it's
+  on a paragraph's first line.
 
 ## Rules that must always hold
 1. A combining accent never takes up a column.
@@ -29,6 +16,7 @@
    number is on.
 8. Putting in a scene with a lettered number never changes another scene's number.
 9. A line that's neither a section, a synopsis, a comment nor part of a title page is never dropped.
+10. The old estimate's formula, in legacy/scriptlen.py, stays as the room wrote it. Its parser may be mended.
 
 ## Other rules
 **Headings**
@@ -67,6 +55,9 @@
 - A speech that runs over a page ends with (MORE), and resumes under its name with (CONT'D).
 - A split speech or paragraph keeps two lines on each side, a parenthetical keeps the line after it,
   and a transition doesn't start a page. These give way only if a page has no other place to end.
+- An empty scene's heading is moved down to the next page too, unless it ends the script or its page is
+  all headings and names, as in an outline. So is a name whose speech has nothing to print. After a
+  page's worth of empty scenes, a page can end with just a name, its parenthetical and (MORE).
 - A script is refused if a heading or a name is so long that nothing can follow it on its page.
 
 **Lengths**
@@ -78,7 +69,8 @@
 **Days**
 - A day that equals its allowance fits. NOW OVER means that it fitted by the old estimate, and STILL
   OVER that it didn't. "now fits" means that only the old estimate was over.
-- A scene on several days counts in full on each. Scenes on no day are listed, and aren't an error.
+- A scene on several days counts in full on each. Scenes on no day are listed, and don't change the
+  exit code.
 - A schedule is refused if it has no days, names a day twice, lists a scene twice in a day, or names
   a scene that the script lacks. Case doesn't matter in scene numbers or in the names of days and
   columns. In a cell, any run of spaces or line breaks is one space. Other columns and empty rows are

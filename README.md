@@ -56,6 +56,14 @@ and otherwise with 0.
 **A page** has 56 lines. Action wraps at 60 columns, dialogue at 35 and parentheticals at 25. A scene
 gets an eighth for every seven lines, to the nearest. NOTES.md has the page break rules.
 
+## Limits
+- Other forms of heading, such as `SCENE 4: INT. CAR`, aren't headings. They're read as text, with no
+  warning.
+- Action that starts like a heading, such as `Ext. cords lie there.`, needs `!` at its paragraph's start.
+- A speech must be right under its name. With a blank line between them, both are action.
+- Scenes with commas between them need quotes in a schedule, as in `Mon,4,"1, 2"`. Without them, the
+  second can be taken for another column, and is then on no day.
+
 ## What's proved
 The proofs start from the script that the Python module returns, and from the days as they're read
 from the schedule. So a heading or a name here is one that the module recognized, and NOTES.md has the
@@ -97,7 +105,11 @@ what's an accent, and how wide any other letter is.
   proved that neither can get past those checks to a day's total.
 
 ## What's only tested
-- The Python parser and its estimate, and reading the files and the schedule's cells.
+- The Python parser and its estimate, and reading the files and the schedule's cells. That includes
+  which lines are headings, and these three rules:
+  - A heading is treated in the same way, whichever end its number is on.
+  - Putting in a scene with a lettered number changes no other scene's number.
+  - The parser drops no line but a section, a synopsis, a comment or part of a title page.
 - That an invisible character never hides a heading or a repeated day, and that a word processor's soft
   line break ends a line.
 - Each style's width and indent, that the writer's own line breaks are kept, and that a repeated name
@@ -109,5 +121,6 @@ what's an accent, and how wide any other letter is.
 - That a sound script or schedule is never refused, and a refusal's message.
 
 src/main.tests draws scripts and schedules at random, runs the whole command on them, and compares its
-pages, tables and exit code with those of a plain version, src/model.tests. It also types them with
-comments, synopses and invisible characters, which mustn't change the pages.
+pages, tables and exit code with those of a plain version, src/model.tests. Their headings take each
+form, with a number at either end or none. It also types them with title pages, comments, sections,
+synopses and invisible characters, which mustn't change the pages.
