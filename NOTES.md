@@ -1,9 +1,7 @@
 # Notes
 
 ## Open questions
-- **Should `!` work inside a paragraph?** A line in capitals such as `2 EXT CORDS, PLEASE` starts a scene
-  even in the middle of a speech, as `EXT CORDS` does. A `!` stops that, but it's printed unless it's
-  on a paragraph's first line.
+None.
 
 ## Rules that must always hold
 1. A combining accent never takes up a column.

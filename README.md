@@ -60,6 +60,8 @@ gets an eighth for every seven lines, to the nearest. NOTES.md has the page brea
 - Other forms of heading, such as `SCENE 4: INT. CAR`, aren't headings. They're read as text, with no
   warning.
 - Action that starts like a heading, such as `Ext. cords lie there.`, needs `!` at its paragraph's start.
+- A line in capitals that starts like a heading, such as `2 EXT CORDS, PLEASE`, ends a speech. `!` works
+  only at a paragraph's start, and is printed anywhere else.
 - A speech must be right under its name. With a blank line between them, both are action.
 - Scenes with commas between them need quotes in a schedule, as in `Mon,4,"1, 2"`. Without them, the
   second can be taken for another column, and is then on no day.
