@@ -1,13 +1,14 @@
 # Notes
 
 ## Open questions
-None.
+- **Do leading zeros count toward an episode's four digits?** They do for now, so `0004` is episode 4,
+  and `00004` is refused, on a title page and in a schedule.
 
 ## Rules that must always hold
 1. A combining accent never takes up a column.
 2. A scene heading or a speaker's name is never stranded at the foot of a page.
 3. Every scene counts as at least one eighth.
-4. A day's total is exactly the sum of its scenes.
+4. A day's total is exactly the sum of the scenes that it names. In a block, each is from its own episode.
 5. Every day that's over its allowance is flagged, and no other.
 6. Nothing that we wrote is lost or repeated in the layout, and nothing runs off the page.
 7. A heading is measured, numbered and kept off the foot of a page in the same way, whichever end its
@@ -15,6 +16,8 @@ None.
 8. Putting in a scene with a lettered number never changes another scene's number.
 9. A line that's neither a section, a synopsis, a comment nor part of a title page is never dropped.
 10. The old estimate's formula, in legacy/scriptlen.py, stays as the room wrote it. Its parser may be mended.
+11. In a block, an episode has exactly the pages and scene lengths that it has alone, whichever other
+    scripts are given, and in whatever order.
 
 ## Other rules
 **Headings**
@@ -75,3 +78,14 @@ None.
   ignored.
 - A script is refused if it has no scenes, two with one number, or a comment that isn't closed
   before the next of its kind opens. So a cut can hold notes, but not another cut.
+
+**Blocks**
+- A title page's lines are read as any others are, without their comments or the spaces at their ends. So
+  an indented `Episode:` counts, and one in a comment doesn't. A tab or a no-break space is a space there.
+- An episode's number is in the digits 0 to 9, and may be 0.
+- Only an episode's leading zeros are dropped, so `04:3` is `4:3`, and `4:03` isn't. A refusal names a
+  scene as the report would.
+- Scripts are read in the order that they're given, and then the schedule. The first fault is the one
+  that's reported. A file that's given twice is two scripts with one number.
+- A scene on several days counts once toward its episode, which can't wrap before the last of those days.
+  Days are in the schedule's order, whatever they're called.
