@@ -44,20 +44,22 @@ class Scene:
 class Script:
     opening: list = field(default_factory=list)  # The paragraphs before the first heading.
     scenes: list = field(default_factory=list)
+    title_page: list = field(default_factory=list)  # Each line's number in the file, and its text.
 
 
 def parse(text):
     script = Script()
     paragraphs = script.opening
     last_whole = "0"  # The latest scene number that's all digits.
-    for index, (line_number, lines) in enumerate(_blocks(text)):
+    for index, (numbers, lines) in enumerate(_blocks(text)):
         if index == 0 and TITLE_PAGE.match(lines[0]):
+            script.title_page = list(zip(numbers, lines))
             continue
         if _is_doubtful(lines[0]):
             advice = "! at its start makes it action, and a number at its end, such as #12#, makes it a heading"
-            raise ScriptError(line_number, f"this could be action or a heading: {advice}")
+            raise ScriptError(numbers[0], f"this could be action or a heading: {advice}")
         if _is_heading(lines[0]):
-            scene = _scene(lines[0], line_number, last_whole)
+            scene = _scene(lines[0], numbers[0], last_whole)
             if scene.number.isdigit():
                 last_whole = scene.number
             script.scenes.append(scene)
@@ -108,12 +110,12 @@ def _printed_lines(text):
 
 
 def _blocks(text):
-    """Yields each run of lines, with the number of its first. A heading in capitals starts a new one."""
-    first, lines = 0, []
+    """Yields each run of lines, with their numbers. A heading in capitals starts a new one."""
+    numbers, lines = [], []
     for number, line in _printed_lines(text):
         if lines and (not line or _is_heading_in_capitals(line)):
-            yield first, lines
-            lines = []
+            yield numbers, lines
+            numbers, lines = [], []
         if not line:
             continue
 
@@ -122,11 +124,10 @@ def _blocks(text):
             is_inside_paragraph = len(lines) > 1 or (lines and not _is_heading(lines[0]))
             if not is_inside_paragraph:
                 continue
-        if not lines:
-            first = number
+        numbers.append(number)
         lines.append(line)
     if lines:
-        yield first, lines
+        yield numbers, lines
 
 
 def _is_heading(line):

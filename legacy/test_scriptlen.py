@@ -24,6 +24,11 @@ class Parsing(unittest.TestCase):
         script = parse("\ufeffTitle: Eko\r\nAuthor: Us\r\n\r\nFADE IN:\r\n")
         self.assertEqual(script.opening, [Paragraph("action", ["FADE IN:"])])
 
+    def test_the_title_page_is_kept_with_its_line_numbers(self):
+        script = parse("\nTitle: Eko\n[[blue\npages]]\n\tEpisode: 4\nINT. BUKA\nEpisode: 5")
+        self.assertEqual(script.title_page, [(2, "Title: Eko"), (5, "Episode: 4")])
+        self.assertEqual(parse("FADE IN:\n\nEpisode: 4").title_page, [])
+
     def test_speeches(self):
         for name in ["ADE", "ADE (on the phone)", "\u1eccLA\u0301"]:
             self.assertEqual(paragraphs(f"{name}\n(low)\nYes."), [Paragraph("speech", ["(low)", "Yes."], name)])

@@ -1,7 +1,7 @@
 """The Python side of parser.stet, which passes on what the room's module says."""
 
 import scriptlen
-from stet import Paragraph, Scene, Script, SyntaxProblem
+from stet import Paragraph, Scene, Script, SyntaxProblem, TitleLine
 
 
 def parse(text: str) -> Script:
@@ -9,7 +9,11 @@ def parse(text: str) -> Script:
         script = scriptlen.parse(text)
     except scriptlen.ScriptError as error:
         raise SyntaxProblem(error.line, error.message) from error
-    return Script([_paragraph(each) for each in script.opening], [_scene(each) for each in script.scenes])
+    return Script(
+        [TitleLine(*each) for each in script.title_page],
+        [_paragraph(each) for each in script.opening],
+        [_scene(each) for each in script.scenes],
+    )
 
 
 def _scene(scene: scriptlen.Scene) -> Scene:

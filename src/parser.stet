@@ -15,8 +15,11 @@ pub data Scene {
   estimate: Size,  // The old length in eighths, from the scene's size in bytes.
 }
 
-// `opening` is whatever comes before the first heading, such as FADE IN.
-pub data Script { opening: List<Paragraph>, scenes: List<Scene> }
+// `line` is where the text is in the script's file.
+pub data TitleLine { line: Size, text: Text }
+
+// `opening` is whatever is printed before the first heading, such as FADE IN.
+pub data Script { title_page: List<TitleLine>, opening: List<Paragraph>, scenes: List<Scene> }
 
 pub data SyntaxProblem { line: Size, message: Text }
 
