@@ -1,8 +1,10 @@
 // eighths SCRIPT [SCHEDULE | --pages]
+// eighths --block SCRIPT... [--pages]
 import cli
 import io
 import system
 import ./days
+import ./episodes { Episode, EpisodeNumber }
 import ./layout { lay_out }
 import ./parser
 import ./problem { Problem }
@@ -12,12 +14,17 @@ import ./schedule
 // Measures each scene of a script in eighths of a page, and flags the shooting days that are over
 // their allowance.
 data Options {
-  script: cli.File,     // the script, as plain text
-  schedule: cli.File?,  // CSV with the columns day, allowance and scenes
-  pages: Bool,          // print the pages in place of the report
-} where not (pages and schedule is not none), "--pages doesn't take a schedule"
+  // a script as plain text, then any schedule as CSV with the columns day, allowance and scenes
+  files: List<cli.File>,
+  block: Bool,  // take a script for each episode, in any order
+  pages: Bool,  // print the pages in place of the report
+}
+  where block or files.size >= 1, "too few arguments for SCRIPT [SCHEDULE]: expected at least 1",
+    block or files.size <= 2, "too many arguments for SCRIPT [SCHEDULE]: expected at most 2",
+    not block or files.size >= 1, "--block needs a script",
+    block or not (pages and files.size == 2), "--pages doesn't take a schedule"
 
-Options is cli.Cli { script as "SCRIPT", schedule as "SCHEDULE" }
+Options is cli.Cli { files as "FILE" }
 
 table Exit    | code: u8 {
   ok          | 0
@@ -33,22 +40,6 @@ fn read_with<T: Owned>(file: cli.File, interpret: fn(Str) -> T fails Problem) ->
 }
 
 fn run(options: Options) -> Exit {
-  // What's printed is the report on the script that was laid out, and on the days added up from it.
-  claim if succeeds {
-    any lay_out(_) returned layout {
-      if options.pages {
-        io.printed() == report.printed_pages(layout.pages)
-      } else if options.schedule is none {
-        io.printed() == report.scene_table(layout.scenes)
-      } else {
-        any days.add_up(_, scenes) returned lengths {
-          scenes == layout.scenes
-            and io.printed() == "{report.scene_table(scenes)}\n{report.day_table(lengths, scenes)}"
-        }
-      }
-    }
-  }
-
   // Nothing is lost between reading a file and measuring it.
   claim before lay_out(script) { parser.read_script returned script }
   claim before days.add_up(shoot, _) { schedule.read_schedule returned shoot }
@@ -64,14 +55,34 @@ fn run(options: Options) -> Exit {
   // Nothing is printed for input that's refused.
   claim if fails Problem(_) { io.printed() == "" }
 
-  laid_out = read_with(options.script, text => lay_out(parser.read_script(text)))
+  if options.block { run_block(options) } else { run_script(options) }
+}
+
+fn run_script(options: Options) -> Exit {
+  // What's printed is the report on the script that was laid out, and on the days added up from it.
+  claim if succeeds {
+    any lay_out(_) returned layout {
+      if options.pages {
+        io.printed() == report.printed_pages(layout.pages)
+      } else if options.files.size < 2 {
+        io.printed() == report.scene_table(layout.scenes)
+      } else {
+        any days.add_up(_, scenes) returned lengths {
+          scenes == layout.scenes
+            and io.printed() == "{report.scene_table(scenes)}\n{report.day_table(lengths, scenes)}"
+        }
+      }
+    }
+  }
+
+  laid_out = read_with(options.files[0], text => lay_out(parser.read_script(text)))
   if options.pages {
     io.write_stdout(report.printed_pages(laid_out.pages))
     return :ok
   }
 
   scene_table = report.scene_table(laid_out.scenes)
-  file = options.schedule else {
+  file = options.files.get(1) else {
     io.write_stdout(scene_table)
     return :ok
   }
@@ -79,6 +90,35 @@ fn run(options: Options) -> Exit {
   shoot = read_with(file, text => days.add_up(schedule.read_schedule(text), laid_out.scenes))
   io.write_stdout("{scene_table}\n{report.day_table(shoot, laid_out.scenes)}")
   if shoot.any(day => day.verdict().is_over) { :day_is_over } else { :ok }
+}
+
+fn run_block(options: Options) -> Exit {
+  block = read_block(options.files)
+  io.write_stdout(
+    if options.pages { report.block_pages(block) } else { report.block_tables(block) }
+  )
+  :ok
+}
+
+// Returns the episodes in order of number.
+fn read_block(scripts: [cli.File]) -> List<Episode> {
+  var block = List<Episode>(), sources = Map<EpisodeNumber, Text>()
+  for file in scripts {
+    episode = read_with(file, text => {
+      found = Episode.of(parser.read_script(text))
+      if sources.get(found.number) is some(other) {
+        fail Problem.at(found.line, "there's already an episode {found.number}, in {other}")
+      }
+
+      found
+    })
+
+    sources[episode.number] = file.text()
+    block.push(episode)
+  }
+
+  block.sort_by(episode => episode.number)
+  block
 }
 
 fn main() -> u8 {

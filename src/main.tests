@@ -457,3 +457,103 @@ test "a careless script's scenes count just the printed rows" (scraps: Scraps) w
     expect total.words().get(1) == "{pages_in(printed.stdout).sum(rows => rows.size)}"
   })
 }
+
+const exchange = "ADÉ\nWhere?\n\nBỌ́LÁ\nYaba.\n\nADÉ\nNo.\n\n"
+
+fn write_shop(path: Str, title_page: Str) {
+  write_file(path, "{title_page}\n\nINT. SHOP - DAY\n\nShe waits.\n")
+}
+
+test "a block's episodes are measured apart, and shown in order of number" with scenarios {
+  with_tool(() => {
+    write_shop("ep10.fountain", "Episode: 10")
+    write_file(
+      "ep9.fountain",
+      "Series: Eko\nEPISODE:9\n\nFADE IN:\n\nINT. STALL - DAY\n\n{exchange.repeat(6)}"
+        + "EXT. ROAD - DAY\n\nRain.\n",
+    )
+    stdout = """
+      Scene  Lines  Old    New  Change  Heading
+      9:1       55  1/8      1    +7/8  INT. STALL - DAY
+      9:2        4  1/8    1/8       0  EXT. ROAD - DAY
+      10:1       3  1/8    1/8       0  INT. SHOP - DAY
+      Total     62  3/8  1 2/8    +7/8
+
+      Episode  Pages  Old    New  Change
+      9            2  2/8  1 1/8    +7/8
+      10           1  1/8    1/8       0
+
+      """
+    expect run_command("--block ep10.fountain ep9.fountain") == CommandResult { stdout }
+  })
+}
+
+test "--pages prints each episode from its own page 1" with scenarios {
+  with_tool(() => {
+    write_shop("ep10.fountain", "Episode: 10")
+    write_file("ep2.fountain", "Episode: 2\n\nEXT. ROAD - NIGHT\n\nShe waits.\n")
+    stdout = """
+      -------------------- episode 2, page 1 ---------------------
+      EXT. ROAD - NIGHT
+
+      She waits.
+
+      -------------------- episode 10, page 1 --------------------
+      INT. SHOP - DAY
+
+      She waits.
+
+      """
+    expect run_command("--block ep10.fountain ep2.fountain --pages") == CommandResult { stdout }
+  })
+}
+
+test "two scripts with one number are refused, and both are named" with scenarios {
+  with_tool(() => {
+    write_shop("ep4.fountain", "Episode: 4")
+    write_shop("ep4-old.fountain", "Episode: 004")
+    write_shop("ep5.fountain", "Episode: 5")
+    clash = "line 1: there's already an episode 4, in ep4.fountain"
+    expect run_command("--block ep4.fountain ep4-old.fountain")
+      == refusal("ep4-old.fountain: {clash}")
+    expect run_command("--block ep4.fountain ep5.fountain ep4.fountain --pages")
+      == refusal("ep4.fountain: {clash}")
+  })
+}
+
+test "a block is refused by the name of the script that's at fault" with scenarios {
+  with_tool(() => {
+    write_shop("ep4.fountain", "Episode: 4")
+    write_file("pilot.fountain", "Title: Eko\n\nINT. SHOP - DAY\n\nThe screen says:\nEpisode: 5\n")
+    write_file("twice", "Episode: 5\nINT. A #1#\nINT. B #1#")
+    expect run_command("--block ep4.fountain pilot.fountain")
+      == refusal("pilot.fountain: in a block, the title page needs a line such as Episode: 4")
+    expect run_command("--block ep4.fountain twice")
+      == refusal("twice: line 3: there's already a scene 1")
+    expect run_command("--block ep4.fountain missing") == refusal("missing: no such file or folder")
+  })
+}
+
+test "without --block, Episode: isn't checked" with scenarios {
+  with_tool(() => {
+    write_file("script", "Episode: pilot\nEpisode: 4\n\n{episode()}")
+    expect run_command("script") == CommandResult { stdout: scene_report }
+  })
+}
+
+fn usage_error(message: Str) -> CommandResult { refusal("{message} (see --help)") }
+
+test "without --block, there's one script and at most one schedule" with scenarios {
+  with_tool(() => {
+    expect run_command("--pages")
+      == usage_error("too few arguments for SCRIPT [SCHEDULE]: expected at least 1")
+    expect run_command("episode episode days.csv")
+      == usage_error("too many arguments for SCRIPT [SCHEDULE]: expected at most 2")
+  })
+}
+
+test "a block needs a script" with scenarios {
+  with_tool(() => {
+    expect run_command("--block") == usage_error("--block needs a script")
+  })
+}

@@ -4,6 +4,7 @@ part cells
 import unicode
 import ./days { DayLength }
 import ./eighths { written }
+import ./episodes { Episode }
 import ./galley { Style }
 import ./lengths { SceneLength }
 import ./pages { Page, Row }
@@ -26,6 +27,21 @@ fn scene_rows(scenes: [SceneLength]) -> List<List<Text>> {
 
   total = comparison(scenes.sum(scene => scene.estimate), scenes.sum(scene => scene.eighths))
   rows.push(["Total", "{scenes.sum(scene => scene.lines)}"] + total)
+  rows
+}
+
+pub fn block_tables(block: [Episode]) -> Text {
+  "{scene_table(episodes.all_scenes(block))}\n{lined_up(episode_rows(block))}"
+}
+
+fn episode_rows(block: [Episode]) -> List<List<Text>> {
+  var rows: List<List<Text>> = [["Episode", "Pages", "Old", "New", "Change"]]
+  for episode in block {
+    estimate = episode.scenes.sum(scene => scene.estimate)
+    measured = episode.scenes.sum(scene => scene.eighths)
+    rows.push(["{episode.number}", "{episode.pages.size}"] + comparison(estimate, measured))
+  }
+
   rows
 }
 
@@ -87,11 +103,18 @@ fn comparison(estimate: Size, measured: Size) -> List<Text> {
   [eighths.format(estimate), eighths.format(measured), change]
 }
 
-pub fn printed_pages(laid_out: [Page]) -> Text {
+pub fn printed_pages(laid_out: [Page]) -> Text { under_rules(laid_out, "page") }
+
+pub fn block_pages(block: [Episode]) -> Text {
+  block.map(episode => under_rules(episode.pages, "episode {episode.number}, page")).join("\n")
+}
+
+// The rule above each page has the label, and then the page's number.
+fn under_rules(laid_out: [Page], label: Str) -> Text {
   var text = ""
   for index, page in laid_out {
     if index > 0 { text.add("\n") }
-    text.add(unicode.center(" page {index + 1} ", Style.action.width, '-') + "\n")
+    text.add(unicode.center(" {label} {index + 1} ", Style.action.width, '-') + "\n")
     text.add(printed_rows(page.rows))
   }
 
