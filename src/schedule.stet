@@ -2,6 +2,7 @@
 import csv
 import unicode
 import ./eighths
+import ./episodes { EpisodeNumber, scene_name }
 import ./problem { Problem }
 import ./visible { as_seen }
 
@@ -13,15 +14,16 @@ pub spec fn has_no_repeat(day: Day) -> Bool { day.scene_numbers.all_distinct(num
 
 const number_separators = ascii_set(" ,;")
 
-pub fn read_schedule(text: Str) -> List<Day> {
+// For a block's schedule, `block` has the episodes that were given.
+pub fn read_schedule(text: Str, block: Set<EpisodeNumber>? = none) -> List<Day> {
   claim if succeeds {
     every day in result { has_no_repeat(day) }
   }
 
-  read_days(text) catch csv.ParseError(e) { fail Problem.at(e.line, "{e.kind.message()}") }
+  read_days(text, block) catch csv.ParseError(e) { fail Problem.at(e.line, "{e.kind.message()}") }
 }
 
-fn read_days(text: Str) -> List<Day> {
+fn read_days(text: Str, block: Set<EpisodeNumber>?) -> List<Day> {
   claim if succeeds {
     every day in result { has_no_repeat(day) }
   }
@@ -36,7 +38,7 @@ fn read_days(text: Str) -> List<Day> {
       fail Problem.at(reader.line, "a row has a different number of cells than the header")
     }
 
-    day = read_day(cells, columns, reader.line)
+    day = read_day(cells, columns, reader.line, block)
 
     // A day that's spread over two rows could be over its allowance with neither flagged.
     if not names.add(unicode.name_key(day.name)) {
@@ -82,7 +84,7 @@ fn find_column(names: [Text], wanted: Str, line: Size) -> Size {
     else fail Problem { message: "the first row has to name the columns day, allowance and scenes" }
 }
 
-fn read_day(cells: [Text], columns: Columns, line: Size) -> Day {
+fn read_day(cells: [Text], columns: Columns, line: Size, block: Set<EpisodeNumber>?) -> Day {
   claim if succeeds { has_no_repeat(result) }
 
   name = cells[columns.day]
@@ -91,11 +93,24 @@ fn read_day(cells: [Text], columns: Columns, line: Size) -> Day {
     else fail Problem.at(line, "write the allowance in pages and eighths, such as 5 or 4 2/8")
 
   var numbers = Set<Text>()
-  for number in cells[columns.scenes].upper_ascii().split_in(number_separators) {
-    if not number.is_empty() and not numbers.add(number) {
-      fail Problem.at(line, "scene {number} is listed twice")
-    }
+  for word in cells[columns.scenes].upper_ascii().split_in(number_separators) {
+    if word.is_empty() { continue }
+    number: Text = if block is some(given) { read_block_scene(word, given, line) } else { word }
+    if not numbers.add(number) { fail Problem.at(line, "scene {number} is listed twice") }
   }
 
   Day { name, allowance, scene_numbers: numbers.keys(), line }
+}
+
+// Returns the scene's name as the report spells it, so that 04:2 is the same scene as 4:2.
+fn read_block_scene(word: Str, given: Set<EpisodeNumber>, line: Size) -> Text {
+  (digits, rest) = word.cut(':')
+  (some(episode), some(number)) = (episodes.parse_number(digits), rest)
+    else fail Problem.at(line, "write scene {word} as its episode and its number, such as 4:12")
+  name = scene_name(episode, number)
+  if not given.has(episode) {
+    fail Problem.at(line, "scene {name} is in episode {episode}, which wasn't given")
+  }
+
+  name
 }

@@ -72,3 +72,23 @@ test "columns may come in any order, among any others" (seed: u64) {
   text = "{columns.map(column => column.0).join(",")}\n{columns.map(column => column.1).join(",")}"
   expect read_schedule(text) == [Day { name: "Mon", allowance: 32, scene_numbers: ["1"], line: 2 }]
 }
+
+fn block_scenes(cell: Str) -> List<Text> {
+  read_schedule("{header}Mon,4,\"{cell}\"", Set.of([0, 4, 40, 9999]))[0].scene_numbers
+}
+
+expect block_scenes("4:1, 0004:12a;40:1 00:1 9999:4.1 4:01")
+  == ["4:1", "4:12A", "40:1", "0:1", "9999:4.1", "4:01"]
+
+expect block_scenes("4:2a 04:2A") fails Problem { message: "line 2: scene 4:2A is listed twice" }
+
+expect block_scenes("4:1 07:1") fails Problem {
+  message: "line 2: scene 7:1 is in episode 7, which wasn't given",
+}
+
+test "in a block, a scene needs an episode of one to four digits, and then a colon" {
+  word = each("4", "12A", ":1", "4/1", "4.1", "E4:1", "+4:1", "00004:1", "10000:1")
+  expect block_scenes("4:2 {word}") fails Problem {
+    message: "line 2: write scene {word} as its episode and its number, such as 4:12",
+  }
+}
