@@ -121,3 +121,13 @@ pub fn unscheduled(days: [DayLength], scenes: [SceneLength]) -> List<Text> {
 
   scenes.map(scene => scene.number).filter(number => not scheduled.has(number))
 }
+
+// For the number of each scene that's scheduled, the position of the last day that shoots it.
+pub fn last_days(days: [DayLength]) -> Map<Text, Size> {
+  var last = Map<Text, Size>()
+  for at, day in days {
+    for scene in day.scenes { last[scene.number] = at }
+  }
+
+  last
+}

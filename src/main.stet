@@ -1,5 +1,5 @@
 // eighths SCRIPT [SCHEDULE | --pages]
-// eighths --block SCRIPT... [--pages]
+// eighths --block SCRIPT... [SCHEDULE.csv | --pages]
 import cli
 import io
 import system
@@ -16,21 +16,29 @@ import ./schedule
 data Options {
   // a script as plain text, then any schedule as CSV with the columns day, allowance and scenes
   files: List<cli.File>,
-  block: Bool,  // take a script for each episode, in any order
+  block: Bool,  // take a script for each episode and any schedule, which ends in .csv, in any order
   pages: Bool,  // print the pages in place of the report
 }
   where block or files.size >= 1, "too few arguments for SCRIPT [SCHEDULE]: expected at least 1",
     block or files.size <= 2, "too many arguments for SCRIPT [SCHEDULE]: expected at most 2",
-    not block or files.size >= 1, "--block needs a script",
-    block or not (pages and files.size == 2), "--pages doesn't take a schedule"
+    not block or files.any(file => not is_csv(file)), "--block needs a script",
+    not block or files.count(is_csv) <= 1, "--block takes at most one schedule",
+    not (pages and if block { files.any(is_csv) } else { files.size == 2 }),
+    "--pages doesn't take a schedule"
 
 Options is cli.Cli { files as "FILE" }
+
+fn is_csv(file: cli.File) -> Bool { file.text().lower_ascii().ends_with(".csv") }
 
 table Exit    | code: u8 {
   ok          | 0
   day_is_over | 1
   bad_input   | 2
   output_lost | 3
+}
+
+fn exit_for(shoot: [days.DayLength]) -> Exit {
+  if shoot.any(day => day.verdict().is_over) { :day_is_over } else { :ok }
 }
 
 // Reads a file and passes on its text. A problem with either is given the file's name.
@@ -89,15 +97,26 @@ fn run_script(options: Options) -> Exit {
 
   shoot = read_with(file, text => days.add_up(schedule.read_schedule(text), laid_out.scenes))
   io.write_stdout("{scene_table}\n{report.day_table(shoot, laid_out.scenes)}")
-  if shoot.any(day => day.verdict().is_over) { :day_is_over } else { :ok }
+  exit_for(shoot)
 }
 
 fn run_block(options: Options) -> Exit {
-  block = read_block(options.files)
-  io.write_stdout(
-    if options.pages { report.block_pages(block) } else { report.block_tables(block) }
-  )
-  :ok
+  block = read_block(options.files.filter(file => not is_csv(file)))
+  if options.pages {
+    io.write_stdout(report.block_pages(block))
+    return :ok
+  }
+
+  file = options.files.first_where(is_csv) else {
+    io.write_stdout(report.block_tables(block))
+    return :ok
+  }
+
+  given = Set.of(block.map(episode => episode.number))
+  scenes = episodes.all_scenes(block)
+  shoot = read_with(file, text => days.add_up(schedule.read_schedule(text, given), scenes))
+  io.write_stdout(report.scheduled_block_tables(block, shoot))
+  exit_for(shoot)
 }
 
 // Returns the episodes in order of number.

@@ -552,8 +552,117 @@ test "without --block, there's one script and at most one schedule" with scenari
   })
 }
 
-test "a block needs a script" with scenarios {
+test "a block needs a script, and takes one schedule at most" with scenarios {
   with_tool(() => {
     expect run_command("--block") == usage_error("--block needs a script")
+    expect run_command("--block days.csv") == usage_error("--block needs a script")
+    expect run_command("--block a.csv episode b.Csv")
+      == usage_error("--block takes at most one schedule")
+    expect run_command("--pages days.csv episode --block")
+      == usage_error("--pages doesn't take a schedule")
+  })
+}
+
+fn episode_4() -> Text {
+  "Title: Balogun Market\nEpisode: 04 - The Key\n\nINT. STALL - DAY\n\n{exchange}"
+    + "EXT. ROAD - DAY #1A#\n\nRain.\n\nINT. DANFO - DAY\n\n{exchange.repeat(2)}"
+}
+
+fn episode_5() -> Text {
+  "Episode: 5\n\n1. EXT. ROAD - NIGHT\n\nDust.\n\n2. INT. STALL - NIGHT\n\n{exchange.repeat(3)}"
+    + "3. EXT. MARKET - DAWN\n\nShutters.\n"
+}
+
+test "a block's days add up scenes from several episodes" with scenarios {
+  with_tool(() => {
+    write_file("ep4.fountain", episode_4())
+    write_file("ep5.fountain", episode_5())
+    write_file("days.csv", "day,allowance,scenes\nMon,4/8,4:1 5:2\nTue,5/8,04:1a 5:1 4:2\n")
+    stdout = """
+      Scene  Lines  Old    New  Change  Heading
+      4:1       10  1/8    1/8       0  INT. STALL - DAY
+      4:1A       4  1/8    1/8       0  EXT. ROAD - DAY
+      4:2       20  1/8    3/8    +2/8  INT. DANFO - DAY
+      5:1        3  1/8    1/8       0  EXT. ROAD - NIGHT
+      5:2       29  1/8    4/8    +3/8  INT. STALL - NIGHT
+      5:3        4  1/8    1/8       0  EXT. MARKET - DAWN
+      Total     70  6/8  1 3/8    +5/8
+
+      Episode  Pages  Old  New  Change  Status
+      4            1  3/8  5/8    +2/8  wraps Tue
+      5            1  3/8  6/8    +3/8  1/8 not scheduled
+
+      Day  Allowance  Old  New  Change  Verdict          Scenes
+      Mon        4/8  2/8  5/8    +3/8  NOW OVER by 1/8  4:1 5:2
+      Tue        5/8  3/8  5/8    +2/8  fits             4:1A 5:1 4:2
+
+      Days over their allowance: 1 of 2. The old estimate missed 1.
+      Scenes not scheduled: 5:3
+
+      """
+    expect run_command("--block ep5.fountain days.csv ep4.fountain")
+      == CommandResult { exit_code: 1, stdout }
+  })
+}
+
+test "an episode wraps on its last day in the schedule's order" with scenarios {
+  with_tool(() => {
+    write_shop("a.txt", "Episode: 10")
+    write_file("b.txt", episode_5())
+    write_file("c.txt", episode_4())
+    write_file(
+      "DAYS.CSV",
+      "day,allowance,scenes\nWed,1,\"10:1, 5:3\"\nMon,2/8,10:1\nTue,1,5:1\nThu,1,\n",
+    )
+    stdout = """
+      Scene  Lines  Old    New  Change  Heading
+      4:1       10  1/8    1/8       0  INT. STALL - DAY
+      4:1A       4  1/8    1/8       0  EXT. ROAD - DAY
+      4:2       20  1/8    3/8    +2/8  INT. DANFO - DAY
+      5:1        3  1/8    1/8       0  EXT. ROAD - NIGHT
+      5:2       29  1/8    4/8    +3/8  INT. STALL - NIGHT
+      5:3        4  1/8    1/8       0  EXT. MARKET - DAWN
+      10:1       3  1/8    1/8       0  INT. SHOP - DAY
+      Total     73  7/8  1 4/8    +5/8
+
+      Episode  Pages  Old  New  Change  Status
+      4            1  3/8  5/8    +2/8  5/8 not scheduled
+      5            1  3/8  6/8    +3/8  4/8 not scheduled
+      10           1  1/8  1/8       0  wraps Mon
+
+      Day  Allowance  Old  New  Change  Verdict  Scenes
+      Wed          1  2/8  2/8       0  fits     10:1 5:3
+      Mon        2/8  1/8  1/8       0  fits     10:1
+      Tue          1  1/8  1/8       0  fits     5:1
+      Thu          1    0    0       0  fits
+
+      Days over their allowance: 0 of 4.
+      Scenes not scheduled: 4:1 4:1A 4:2 5:2
+
+      """
+    expect run_command("--block DAYS.CSV a.txt b.txt c.txt") == CommandResult { stdout }
+  })
+}
+
+test "a scene with no episode is refused, even in a block of one" with scenarios {
+  with_tool(() => {
+    write_shop("ep4.fountain", "Episode: 4")
+    write_file("days.csv", "day,allowance,scenes\nMon,1,1\n")
+    expect run_command("--block ep4.fountain days.csv")
+      == refusal("days.csv: line 2: write scene 1 as its episode and its number, such as 4:12")
+  })
+}
+
+test "a scene is never taken from another episode" with scenarios {
+  with_tool(() => {
+    write_file("ep4.fountain", episode_4())
+    write_file("ep5.fountain", episode_5())
+    write_file("days.csv", "day,allowance,scenes\nMon,1,5:3\nTue,1,4:3\n")
+    expect run_command("--block ep4.fountain ep5.fountain days.csv")
+      == refusal("days.csv: line 3: the script has no scene 4:3")
+    expect run_command("--block ep4.fountain days.csv")
+      == refusal("days.csv: line 2: scene 5:3 is in episode 5, which wasn't given")
+    expect run_command("ep5.fountain days.csv")
+      == refusal("days.csv: line 2: the script has no scene 5:3")
   })
 }

@@ -34,6 +34,11 @@ pub fn block_tables(block: [Episode]) -> Text {
   "{scene_table(episodes.all_scenes(block))}\n{lined_up(episode_rows(block))}"
 }
 
+pub fn scheduled_block_tables(block: [Episode], shoot: [DayLength]) -> Text {
+  scenes = episodes.all_scenes(block)
+  "{scene_table(scenes)}\n{lined_up(status_rows(block, shoot))}\n{day_table(shoot, scenes)}"
+}
+
 fn episode_rows(block: [Episode]) -> List<List<Text>> {
   var rows: List<List<Text>> = [["Episode", "Pages", "Old", "New", "Change"]]
   for episode in block {
@@ -43,6 +48,29 @@ fn episode_rows(block: [Episode]) -> List<List<Text>> {
   }
 
   rows
+}
+
+// The episodes' rows, with the column that a schedule adds.
+fn status_rows(block: [Episode], shoot: [DayLength]) -> List<List<Text>> {
+  last_days = days.last_days(shoot)
+  var rows = episode_rows(block)
+  rows[0].push("Status")
+  for at, episode in block {
+    rows[at + 1].push(status_cell(episode.scenes, shoot, last_days))
+  }
+
+  rows
+}
+
+fn status_cell(scenes: [SceneLength], shoot: [DayLength], last_days: Map<Text, Size>) -> Text {
+  left_out = scenes.filter(scene => not last_days.has(scene.number))
+  if not left_out.is_empty() {
+    return "{eighths.format(left_out.sum(scene => scene.eighths))} not scheduled"
+  }
+
+  last = scenes.filter_map(scene => last_days.get(scene.number)).max()
+    else panic("a script with no scenes is refused")
+  "wraps {shoot[last].name}"
 }
 
 pub fn day_table(shoot: [DayLength], scenes: [SceneLength]) -> Text {
