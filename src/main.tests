@@ -401,19 +401,25 @@ fn drawn_days(edit rng: random.Rng, lengths: [model.Length]) -> List<model.Day> 
   days
 }
 
+// `names` has each scene as the schedule spells it.
+fn typed_days(edit rng: random.Rng, shoot: [model.Day], names: [Text]) -> Text {
+  var csv = "day,allowance,scenes\n"
+  for day in shoot {
+    allowance = if rng.chance(0.5) { model.in_pages(day.allowance) } else { "{day.allowance}/8" }
+    numbers = day.scenes.map(scene => names[scene].lower_ascii())
+    csv.add("{day.name},{allowance},\"{numbers.join(if rng.chance(0.5) { " " } else { ", " })}\"\n")
+  }
+
+  csv
+}
+
 test "a drawn shoot's totals, verdicts and exit code are the model's" (seed: u64) with scenarios {
   var rng = random.new(seed)
   script = drawn.script(edit rng)
   shoot = drawn_days(edit rng, model.lengths(script))
-  var csv = "day,allowance,scenes\n"
-  for day in shoot {
-    allowance = if rng.chance(0.5) { model.in_pages(day.allowance) } else { "{day.allowance}/8" }
-    numbers = day.scenes.map(scene => script.numbers[scene].lower_ascii())
-    csv.add("{day.name},{allowance},\"{numbers.join(if rng.chance(0.5) { " " } else { ", " })}\"\n")
-  }
-
+  csv = typed_days(edit rng, shoot, script.numbers)
   scene_table = model.scene_report(script)
-  (day_table, exit_code) = model.day_report(script, shoot)
+  (day_table, exit_code) = model.day_report(model.lengths(script), shoot)
   with_tool(() => {
     write_file("drawn", script.fountain())
     write_file("days", csv)
@@ -664,5 +670,64 @@ test "a scene is never taken from another episode" with scenarios {
       == refusal("days.csv: line 2: scene 5:3 is in episode 5, which wasn't given")
     expect run_command("ep5.fountain days.csv")
       == refusal("days.csv: line 2: the script has no scene 5:3")
+  })
+}
+
+// Writes a few drawn scripts, whose scene numbers are likely to clash. Returns their files, and the
+// model's episodes, in order of number.
+fn write_drawn_block(edit rng: random.Rng) -> (List<Text>, List<model.Episode>) {
+  var files = List<Text>(), block = List<model.Episode>()
+  for number in rng.sample([0, 1, 2, 9, 10, 11, 100, 9999], rng.between(1, 3)).sorted() {
+    script = drawn.script(edit rng)
+    file = "{number}{drawn.one_of(edit rng, [".fountain", "csv", ".csv.txt"])}"
+    title_page = drawn.one_of(edit rng, [
+      "Episode: ",
+      "Title: Eko\nEPISODE:",
+      "Series: 7\nepisode:  ",
+    ])
+      + number.zero_pad(rng.between(1, 4))
+      + drawn.one_of(edit rng, ["", " 2", " - The Key\nDraft date: 4"])
+    write_file(file, drawn.pasted(edit rng, "{title_page}\n\n") + script.fountain())
+    files.push(file)
+    block.push(model.Episode { number, pages: model.pages(script), lengths: model.lengths(script) })
+  }
+
+  (files, block)
+}
+
+fn run_shuffled(edit rng: random.Rng, take arguments: List<Text>) -> CommandResult {
+  rng.shuffle(edit arguments)
+  run_command(arguments.join(" "))
+}
+
+test "each drawn episode has the pages and lengths that it has alone" (seed: u64) with scenarios {
+  var rng = random.new(seed)
+  with_tool(() => {
+    (files, block) = write_drawn_block(edit rng)
+    stdout = "{model.scene_table(model.block_lengths(block))}\n{model.episode_table(block, [])}"
+    expect run_shuffled(edit rng, files + ["--block"]) == CommandResult { stdout }
+    expect run_shuffled(edit rng, files + ["--block", "--pages"])
+      == CommandResult { stdout: model.block_pages(block) }
+  })
+}
+
+test "a drawn block's days, statuses and exit code are the model's" (seed: u64) with scenarios {
+  var rng = random.new(seed)
+  with_tool(() => {
+    (files, block) = write_drawn_block(edit rng)
+    measured = model.block_lengths(block)
+    var shoot = drawn_days(edit rng, measured), names = List<Text>()
+    rng.shuffle(edit shoot)
+    for episode in block {
+      for length in episode.lengths {
+        names.push("{episode.number.zero_pad(rng.between(1, 4))}:{length.name}")
+      }
+    }
+
+    file = drawn.one_of(edit rng, ["days.csv", "DAYS.Csv", ".csv"])
+    write_file(file, typed_days(edit rng, shoot, names))
+    (day_table, exit_code) = model.day_report(measured, shoot)
+    stdout = "{model.scene_table(measured)}\n{model.episode_table(block, shoot)}\n{day_table}"
+    expect run_shuffled(edit rng, files + ["--block", file]) == CommandResult { exit_code, stdout }
   })
 }

@@ -103,7 +103,7 @@ pub fn pages(script: Drawn) -> List<List<Row>> {
 }
 
 // Both lengths are in eighths.
-pub data Length { lines: Int, before: Int, now: Int }
+pub data Length { name: Text, heading: Text, lines: Int, before: Int, now: Int }
 
 fn nearest_eighth(amount: Int, per_eighth: Int) -> Int {
   var eighths = 1
@@ -117,7 +117,13 @@ pub fn lengths(script: Drawn) -> List<Length> {
     lines = rows.count(row => row.scene == scene)
     typed = script.blocks.filter(block => block.scene == scene).flat_map(block => block.lines)
     bytes = typed.sum(line => spelled(line.letters).size)
-    Length { lines, before: nearest_eighth(bytes, 150), now: nearest_eighth(lines, 7) }
+    Length {
+      name: script.numbers[scene],
+      heading: spelled(typed[0].letters),
+      lines,
+      before: nearest_eighth(bytes, 150),
+      now: nearest_eighth(lines, 7),
+    }
   })
 }
 
@@ -151,13 +157,13 @@ fn lined_up(rows: [List<Text>]) -> Text {
   text
 }
 
-pub fn scene_report(script: Drawn) -> Text {
-  measured = lengths(script)
-  headings = script.blocks.flat_map(block => block.lines).filter(line => line.kind is :heading)
+pub fn scene_report(script: Drawn) -> Text { scene_table(lengths(script)) }
+
+pub fn scene_table(measured: [Length]) -> Text {
   var rows: List<List<Text>> = [["Scene", "Lines", "Old", "New", "Change", "Heading"]]
-  for scene, length in measured {
-    var row: List<Text> = [script.numbers[scene], "{length.lines}"]
-    rows.push(row + old_new_change(length.before, length.now) + [spelled(headings[scene].letters)])
+  for length in measured {
+    var row: List<Text> = [length.name, "{length.lines}"]
+    rows.push(row + old_new_change(length.before, length.now) + [length.heading])
   }
 
   total: List<Text> = ["Total", "{measured.sum(each => each.lines)}"]
@@ -167,12 +173,11 @@ pub fn scene_report(script: Drawn) -> Text {
   lined_up(rows)
 }
 
-// `scenes` are positions in the script.
+// `scenes` are positions in the scene table.
 pub data Day { name: Text, allowance: Int, scenes: List<Int> }
 
 // The report on the days, and the exit code.
-pub fn day_report(script: Drawn, days: [Day]) -> (Text, u8) {
-  measured = lengths(script)
+pub fn day_report(measured: [Length], days: [Day]) -> (Text, u8) {
   var rows: List<List<Text>> = [["Day", "Allowance", "Old", "New", "Change", "Verdict", "Scenes"]]
   var over = 0, missed = 0
   for day in days {
@@ -186,7 +191,7 @@ pub fn day_report(script: Drawn, days: [Day]) -> (Text, u8) {
       verdict = "{when} OVER by {in_pages(now - day.allowance)}"
     }
 
-    numbers = day.scenes.map(scene => script.numbers[scene]).join(" ")
+    numbers = day.scenes.map(scene => measured[scene].name).join(" ")
     rows.push(
       [day.name, in_pages(day.allowance)] + old_new_change(before, now) + [verdict, numbers]
     )
@@ -195,10 +200,59 @@ pub fn day_report(script: Drawn, days: [Day]) -> (Text, u8) {
   var text = "{lined_up(rows)}\nDays over their allowance: {over} of {days.size}."
   text.add(if over > 0 { " The old estimate missed {missed}.\n" } else { "\n" })
   var left_out = ""
-  for scene, number in script.numbers {
-    if not days.any(day => day.scenes.has(scene)) { left_out.add(" {number}") }
+  for scene, length in measured {
+    if not days.any(day => day.scenes.has(scene)) { left_out.add(" {length.name}") }
   }
 
   if left_out != "" { text.add("Scenes not scheduled:{left_out}\n") }
   (text, if over > 0 { 1 } else { 0 })
+}
+
+// One script of a block, as it's laid out alone.
+pub data Episode { number: Int, pages: List<List<Row>>, lengths: List<Length> }
+
+pub fn block_lengths(block: [Episode]) -> List<Length> {
+  block.flat_map(episode => {
+    episode.lengths.map(length => Length { ..length, name: "{episode.number}:{length.name}" })
+  })
+}
+
+// With no days, there's no schedule.
+pub fn episode_table(block: [Episode], days: [Day]) -> Text {
+  var rows: List<List<Text>> = [["Episode", "Pages", "Old", "New", "Change"]]
+  if not days.is_empty() { rows[0].push("Status") }
+  var first = 0
+  for episode in block {
+    own = episode.lengths
+    var row: List<Text> = ["{episode.number}", "{episode.pages.size}"]
+    row += old_new_change(own.sum(each => each.before), own.sum(each => each.now))
+    var left = 0, status = ""
+    for at, length in own {
+      if not days.any(day => day.scenes.has(first + at)) { left += length.now }
+    }
+
+    for day in days {
+      if day.scenes.any(scene => first <= scene < first + own.size) { status = "wraps {day.name}" }
+    }
+
+    if left > 0 { status = "{in_pages(left)} not scheduled" }
+    if not days.is_empty() { row.push(status) }
+    rows.push(row)
+    first += own.size
+  }
+
+  lined_up(rows)
+}
+
+pub fn block_pages(block: [Episode]) -> Text {
+  var text = ""
+  for episode in block {
+    for at, rows in episode.pages {
+      label = " episode {episode.number}, page {at + 1} "
+      text.add("\n" + ("-".repeat((60 - label.size) / 2) + label).pad_end(60, '-') + "\n")
+      for row in rows { text.add("{row.text}\n") }
+    }
+  }
+
+  text.trim_prefix("\n")
 }
