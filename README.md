@@ -56,6 +56,48 @@ and otherwise with 0.
 **A page** has 56 lines. Action wraps at 60 columns, dialogue at 35 and parentheticals at 25. A scene
 gets an eighth for every seven lines, to the nearest. NOTES.md has the page break rules.
 
+## A block of episodes
+`--block` takes a script for each episode that's shot together, and at most one schedule, in any order.
+The schedule is the file whose name ends in `.csv`, in any case.
+
+    tmp/main --block sample/episode5.fountain sample/block.csv sample/episode.fountain
+
+That prints the following, and exits with 1, since Monday is over:
+
+    Scene  Lines    Old    New  Change  Heading
+    4:1       10    3/8    1/8    -2/8  EXT. BALOGUN MARKET - DAWN
+    4:2       46    4/8    7/8    +3/8  INT. ỌLÁDÚNNÍ'S STALL - CONTINUOUS
+    4:3       25    1/8    4/8    +3/8  INT. DANFO - MOVING - DAY
+    4:4        9    3/8    1/8    -2/8  EXT. ṢADÉ'S COMPOUND - DAY
+    4:5        6    1/8    1/8       0  INT. ỌLÁDÚNNÍ'S STALL - NIGHT
+    5:1       17    1/8    2/8    +1/8  INT. ỌLÁDÚNNÍ'S STALL - DAY
+    5:1A       4    1/8    1/8       0  INT. DANFO - MOVING - DAY
+    5:2        4    1/8    1/8       0  EXT. BALOGUN MARKET - DUSK
+    Total    121  1 7/8  2 2/8    +3/8
+
+    Episode  Pages    Old    New  Change  Status
+    4            2  1 4/8  1 6/8    +2/8  wraps Tue 12 Jan
+    5            1    3/8    4/8    +1/8  1/8 not scheduled
+
+    Day         Allowance  Old    New  Change  Verdict          Scenes
+    Mon 11 Jan          1  6/8  1 2/8    +4/8  NOW OVER by 2/8  4:2 4:5 5:1
+    Tue 12 Jan          1    1    7/8    -1/8  fits             4:1 4:3 4:4 5:1A
+
+    Days over their allowance: 1 of 2. The old estimate missed 1.
+    Scenes not scheduled: 5:2
+
+- Each script's title page needs exactly one line that starts with `Episode:`, in any case. One to four
+  digits follow, and then the line's end or a space, as in `Episode: 05 - The Lace`. Two scripts with
+  one number are refused.
+- Each episode is laid out from its own page 1, and numbers its own scenes. They're shown in order of
+  number.
+- The schedule names a scene by its episode, a colon and its number, as in `4:12A`, even in a block of
+  one. It's refused if that episode wasn't given, or lacks that scene.
+- Status gives the new length of an episode's scenes that are on no day. If there are none, it names the
+  episode's last day, in the schedule's order.
+- With no schedule, there's no Status and no day table. `--pages` prints each episode's pages in turn,
+  and takes no schedule.
+
 ## Limits
 - Other forms of heading, such as `SCENE 4: INT. CAR`, aren't headings. They're read as text, with no
   warning.

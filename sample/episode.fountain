@@ -1,4 +1,5 @@
 Title: Balogun Market
+Episode: 4
 Draft date: 4 January 2027
 
 FADE IN:

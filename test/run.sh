@@ -13,3 +13,8 @@ code=0
 "$PROGRAM" "$sample/episode.fountain" "$sample/schedule.csv" > out || code=$?
 test "$code" = 1
 diff "$sample/report.txt" out
+
+code=0
+"$PROGRAM" --block "$sample/episode5.fountain" "$sample/block.csv" "$sample/episode.fountain" > out || code=$?
+test "$code" = 1
+diff "$sample/block-report.txt" out
