@@ -37,3 +37,23 @@ grep -q '^Total  *3 ' out
 # This name heads nearly 2,000 pages, and has to be wrapped only once.
 timeout 60 "$PROGRAM" name --pages > out
 test "$(grep -c 'No\.$' out)" = 100000
+
+# A block can have 10,000 episodes. Each day here finishes one of them, and starts another.
+mkdir block
+python3 - <<'PYTHON'
+for number in range(10_000):
+    with open(f"block/{number}", "w") as file:
+        file.write(f"Episode: {number}\n\nINT. A\n\nRain.\n\nINT. B\n\nWind.\n")
+with open("block/days.csv", "w") as file:
+    file.write("day,allowance,scenes\n")
+    file.writelines(f"Day {day},2/8,{day}:2 {(day + 1) % 10_000}:1\n" for day in range(10_000))
+PYTHON
+
+timeout 60 "$PROGRAM" --block block/* > out
+grep -q '^Total  *70000  *2500  *2500  *0$' out
+grep -q '^0 .* wraps Day 9999$' out
+grep -q '^5000 .* wraps Day 5000$' out
+grep -qx 'Days over their allowance: 0 of 10000.' out
+
+timeout 60 "$PROGRAM" --block block/*[0-9] --pages > out
+test "$(grep -c -e '- episode [0-9]*, page 1 -' out)" = 10000
