@@ -1,6 +1,8 @@
 // The episodes of a block, which are shot together.
+part proofs/episodes
+
 import unicode
-import ./layout { lay_out }
+import ./layout { Layout, lay_out }
 import ./lengths { SceneLength }
 import ./pages { Page }
 import ./parser { Script, TitleLine }
@@ -28,7 +30,17 @@ fn find_number(title_page: [TitleLine]) -> (EpisodeNumber, Size) {
 }
 
 // How a block's report and its schedule name a scene, as in 4:12A.
-pub fn scene_name(episode: EpisodeNumber, number: Str) -> Text { "{episode}:{number}" }
+pub fn scene_name(episode: EpisodeNumber, number: Str) -> Text {
+  // The name gives back both its parts, so it can't be taken for any other scene's.
+  claim episode_in(result) == episode and number_in(result) == number
+
+  proof name_reads_back(episode, number)
+  "{episode}:{number}"
+}
+
+spec fn colon_in(name: [u8]) -> Int { name.find_where(byte => byte == ':') else name.size }
+spec fn episode_in(name: [u8]) -> Int { value_of_digits(name[..colon_in(name)], 10) }
+spec fn number_in(name: [u8]) -> [u8] { name[min(colon_in(name) + 1, name.size)..] }
 
 pub type Episode {
   pub readonly number: EpisodeNumber,
@@ -36,8 +48,17 @@ pub type Episode {
   pub readonly pages: List<Page>,
   pub readonly scenes: List<SceneLength>,  // Their numbers have the episode's in front.
 }
+  claim every scene in @scenes { episode_in(scene.number) == @number }
+  claim @scenes.all_distinct(scene => scene.number)
 
 pub fn Episode.of(script: Script) -> Episode {
+  proved require script.scenes.all_distinct(scene => scene.number)
+
+  // **An episode has exactly the pages and scene lengths that its script has alone.**
+  claim if succeeds {
+    any lay_out(given) returned alone { given == script and has_layout(result, alone) }
+  }
+
   (number, line) = find_number(script.title_page)
   alone = lay_out(script)
   scenes =
@@ -45,6 +66,29 @@ pub fn Episode.of(script: Script) -> Episode {
   Episode { number, line, pages: alone.pages, scenes }
 }
 
+spec fn has_layout(episode: Episode, alone: Layout) -> Bool {
+  episode.pages == alone.pages
+    and episode.scenes.size == alone.scenes.size
+    and every at, scene in episode.scenes {
+      number_in(scene.number) == alone.scenes[at].number
+        and scene == SceneLength { ..alone.scenes[at], number: scene.number }
+    }
+}
+
 pub fn all_scenes(block: [Episode]) -> List<SceneLength> {
+  // **Each scene is from the episode that its name gives, and no two share a name.** So a day's
+  // total can only take a scene from its own episode.
+  claim every scene in result { is_from_own_episode(scene, block) }
+  claim if block.all_distinct(episode => episode.number) {
+    result.all_distinct(scene => scene.number)
+  }
+
+  proof names_differ(block)
   block.flat_map(episode => episode.scenes)
+}
+
+spec fn is_from_own_episode(scene: SceneLength, block: [Episode]) -> Bool {
+  any episode in block {
+    episode.number == episode_in(scene.number) and episode.scenes.has(scene)
+  }
 }

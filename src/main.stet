@@ -50,6 +50,7 @@ fn read_with<T: Owned>(file: cli.File, interpret: fn(Str) -> T fails Problem) ->
 fn run(options: Options) -> Exit {
   // Nothing is lost between reading a file and measuring it.
   claim before lay_out(script) { parser.read_script returned script }
+  claim before Episode.of(script) { parser.read_script returned script }
   claim before days.add_up(shoot, _) { schedule.read_schedule returned shoot }
 
   // **The exit code is 1 if any day is over its allowance, and otherwise 0.**
@@ -101,6 +102,23 @@ fn run_script(options: Options) -> Exit {
 }
 
 fn run_block(options: Options) -> Exit {
+  // What's printed is the report on the episodes that were read, and on the days added up from
+  // them.
+  claim if succeeds {
+    any read_block(_) returned block {
+      if options.pages {
+        io.printed() == report.block_pages(block)
+      } else if not options.files.any(is_csv) {
+        io.printed() == report.block_tables(block)
+      } else {
+        any days.add_up(_, scenes) returned lengths {
+          scenes == block.flat_map(episode => episode.scenes)
+            and io.printed() == report.scheduled_block_tables(block, lengths)
+        }
+      }
+    }
+  }
+
   block = read_block(options.files.filter(file => not is_csv(file)))
   if options.pages {
     io.write_stdout(report.block_pages(block))
@@ -121,6 +139,16 @@ fn run_block(options: Options) -> Exit {
 
 // Returns the episodes in order of number.
 fn read_block(scripts: [cli.File]) -> List<Episode> {
+  // **Each script is in the block once, just as it was laid out, whatever else is given.**
+  claim if succeeds {
+    result.size == scripts.size and every episode in result { Episode.of returned episode }
+  }
+
+  claim if succeeds {
+    result.all_distinct(episode => episode.number)
+      and every at in 1..result.size { result[at - 1].number < result[at].number }
+  }
+
   var block = List<Episode>(), sources = Map<EpisodeNumber, Text>()
   for file in scripts {
     episode = read_with(file, text => {
