@@ -16,6 +16,30 @@ spec fn shows_total(row: [Text], scenes: [SceneLength]) -> Bool {
     and compares(row[2..5], scenes.sum(scene => scene.estimate), scenes.sum(scene => scene.eighths))
 }
 
+spec fn shows_episode(row: [Text], episode: Episode) -> Bool {
+  estimate = episode.scenes.sum(scene => scene.estimate)
+  measured = episode.scenes.sum(scene => scene.eighths)
+  row.size == 5
+    and row[0] == signed_decimal(episode.number)
+    and row[1] == signed_decimal(episode.pages.size)
+    and compares(row[2..5], estimate, measured)
+}
+
+spec fn shows_status(cell: Text, scenes: [SceneLength], shoot: [DayLength]) -> Bool {
+  left_out = scenes.filter(scene => not shoot.any(day => day.shoots(scene.number)))
+  if not left_out.is_empty() {
+    return cell == written(left_out.sum(scene => scene.eighths)) + " not scheduled"
+  }
+
+  any at, day in shoot {
+    cell == "wraps {day.name}"
+      and scenes.any(scene => day.shoots(scene.number))
+      and every later in at + 1..shoot.size {
+        not scenes.any(scene => shoot[later].shoots(scene.number))
+      }
+  }
+}
+
 spec fn shows_day(row: [Text], day: DayLength) -> Bool {
   estimate = day.scenes.sum(scene => scene.estimate)
   measured = day.scenes.sum(scene => scene.eighths)

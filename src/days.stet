@@ -124,10 +124,37 @@ pub fn unscheduled(days: [DayLength], scenes: [SceneLength]) -> List<Text> {
 
 // For the number of each scene that's scheduled, the position of the last day that shoots it.
 pub fn last_days(days: [DayLength]) -> Map<Text, Size> {
+  claim are_last_days(result, days)
+
   var last = Map<Text, Size>()
   for at, day in days {
-    for scene in day.scenes { last[scene.number] = at }
+    invariant are_last_days(last, days[..at])
+
+    spec earlier = last
+    for done, scene in day.scenes {
+      invariant every number: Text {
+        last.get(number)
+          == if day.scenes[..done].any(shot => shot.number == number) {
+            some(at)
+          } else {
+            earlier.get(number)
+          }
+      }
+
+      last[scene.number] = at
+    }
   }
 
   last
+}
+
+pub spec fn are_last_days(last: Map<Text, Size>, days: [DayLength]) -> Bool {
+  (every number, at in last { at < days.size and days[at].shoots(number) })
+    and every at, day in days {
+      every scene in day.scenes { last.get(scene.number) is some(latest) and at <= latest }
+    }
+}
+
+pub spec fn DayLength.shoots(self, number: Text) -> Bool {
+  @scenes.any(scene => scene.number == number)
 }

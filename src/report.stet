@@ -40,6 +40,9 @@ pub fn scheduled_block_tables(block: [Episode], shoot: [DayLength]) -> Text {
 }
 
 fn episode_rows(block: [Episode]) -> List<List<Text>> {
+  claim result.size == block.size + 1
+    and every at, episode in block { shows_episode(result[at + 1], episode) }
+
   var rows: List<List<Text>> = [["Episode", "Pages", "Old", "New", "Change"]]
   for episode in block {
     estimate = episode.scenes.sum(scene => scene.estimate)
@@ -52,6 +55,13 @@ fn episode_rows(block: [Episode]) -> List<List<Text>> {
 
 // The episodes' rows, with the column that a schedule adds.
 fn status_rows(block: [Episode], shoot: [DayLength]) -> List<List<Text>> {
+  claim result.size == block.size + 1 and every at, episode in block {
+    row = result[at + 1]
+    row.size == 6
+      and shows_episode(row[..5], episode)
+      and shows_status(row[5], episode.scenes, shoot)
+  }
+
   last_days = days.last_days(shoot)
   var rows = episode_rows(block)
   rows[0].push("Status")
@@ -63,6 +73,11 @@ fn status_rows(block: [Episode], shoot: [DayLength]) -> List<List<Text>> {
 }
 
 fn status_cell(scenes: [SceneLength], shoot: [DayLength], last_days: Map<Text, Size>) -> Text {
+  proved require days.are_last_days(last_days, shoot)
+
+  // **An episode is never said to wrap while it has a scene on a later day, or on none.**
+  claim shows_status(result, scenes, shoot)
+
   left_out = scenes.filter(scene => not last_days.has(scene.number))
   if not left_out.is_empty() {
     return "{eighths.format(left_out.sum(scene => scene.eighths))} not scheduled"
