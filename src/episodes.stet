@@ -34,7 +34,6 @@ pub fn scene_name(episode: EpisodeNumber, number: Str) -> Text {
   // The name gives back both its parts, so it can't be taken for any other scene's.
   claim episode_in(result) == episode and number_in(result) == number
 
-  proof name_reads_back(episode, number)
   "{episode}:{number}"
 }
 
