@@ -143,10 +143,20 @@ what's an accent, and how wide any other letter is.
 - A run that prints its result exits with 1 exactly when a day is over, and otherwise with 0. A script
   or a schedule that's refused prints nothing on standard output, and exits with 2.
 
+**Blocks**
+- An episode has exactly the pages and scene lengths that its parsed script has alone, whichever other
+  scripts are given, and in whatever order. Episodes are in order of number, and no two share one.
+- No two scenes in a block share a name, and each is from the episode that its name gives. So a day's
+  total is exactly the sum of the scenes that it names, each from its own episode. The verdicts and exit
+  codes are proved as they are for one script.
+- Each cell of an episode's row is right, including the length that isn't scheduled. An episode wraps
+  only if all its scenes are on some day, and then on the last that has one.
+
 ## What's checked as it runs
 - Python's answers are checked against their types.
 - A script is refused if two scenes share a number, and a schedule if a day lists a scene twice. It's
   proved that neither can get past those checks to a day's total.
+- A block is refused if two episodes share a number, and that can't get past its check either.
 
 ## What's only tested
 - The Python parser and its estimate, and reading the files and the schedule's cells. That includes
@@ -154,6 +164,8 @@ what's an accent, and how wide any other letter is.
   - A heading is treated in the same way, whichever end its number is on.
   - Putting in a scene with a lettered number changes no other scene's number.
   - The parser drops no line but a section, a synopsis, a comment or part of a title page.
+- In a block: telling the scripts from the schedule, reading an episode's number from a title page or a
+  schedule, and that parsing one script has no effect on the next.
 - That an invisible character never hides a heading or a repeated day, and that a word processor's soft
   line break ends a line.
 - Each style's width and indent, that the writer's own line breaks are kept, and that a repeated name
@@ -167,4 +179,5 @@ what's an accent, and how wide any other letter is.
 src/main.tests draws scripts and schedules at random, runs the whole command on them, and compares its
 pages, tables and exit code with those of a plain version, src/model.tests. Their headings take each
 form, with a number at either end or none. It also types them with title pages, comments, sections,
-synopses and invisible characters, which mustn't change the pages.
+synopses and invisible characters, which mustn't change the pages. Blocks are drawn too, with their files
+in any order, and each episode is compared with the plain version's layout of it alone.
