@@ -48,6 +48,12 @@ fn read_with<T: Owned>(file: cli.File, interpret: fn(Str) -> T fails Problem) ->
 }
 
 fn run(options: Options) -> Exit {
+  // All that's printed is one script's result, or one block's.
+  claim never uses Stdout except [run_script, run_block]
+  claim if succeeds {
+    (run_script.calls.size, run_block.calls.size) == if options.block { (0, 1) } else { (1, 0) }
+  }
+
   // Nothing is lost between reading a file and measuring it.
   claim before lay_out(script) { parser.read_script returned script }
   claim before Episode.of(script) { parser.read_script returned script }
