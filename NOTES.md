@@ -1,8 +1,11 @@
 # Notes
 
 ## Open questions
-- **Do leading zeros count toward an episode's four digits?** They do for now, so `0004` is episode 4,
-  and `00004` is refused, on a title page and in a schedule.
+- **Where should a page end if `===` comes between a heading and the first words of its scene?** Ending
+  it at the break would strand the heading, against rule 2. So for now it ends above the heading, as if the
+  break were typed there.
+- **May an empty scene's heading end a page, just above `===`?** It does for now, as it does at the script's
+  end. It has nothing to be parted from, and moving it down would put it in the next act.
 
 ## Rules that must always hold
 1. A combining accent never takes up a column.
@@ -14,10 +17,14 @@
 7. A heading is measured, numbered and kept off the foot of a page in the same way, whichever end its
    number is on.
 8. Putting in a scene with a lettered number never changes another scene's number.
-9. A line that's neither a section, a synopsis, a comment nor part of a title page is never dropped.
+9. A line that's neither a section, a synopsis, a page break, a comment nor part of a title page is never
+   dropped.
 10. The old estimate's formula, in legacy/scriptlen.py, stays as the room wrote it. Its parser may be mended.
 11. In a block, an episode has exactly the pages and scene lengths that it has alone, whichever other
     scripts are given, and in whatever order.
+12. A page break never makes an empty page.
+13. Turning a synopsis into a page break changes no scene's number or old estimate.
+14. A script with no page break has exactly the pages and lengths that it had before `===` was one.
 
 ## Other rules
 **Headings**
@@ -25,9 +32,9 @@
   speech. Any other needs one.
 - A number in front is digits, any capital letters, an optional full stop and at least one space, which
   may be a no-break space. So `3.INT. CAR` and `12a EXT. ROAD` are text.
-- A doubtful line is still refused if only sections, synopses or comments are between it and the blank
-  line above. Where it's text, it's read like any other, so in capitals right under a heading it can be
-  a speaker's name.
+- A doubtful line is still refused if only sections, synopses, page breaks or comments are between it and
+  the blank line above. Where it's text, it's read like any other, so in capitals right under a heading it
+  can be a speaker's name.
 - Scene numbers are compared as they're spelled, apart from case, so `03` isn't `3`. A scene with no
   number that follows `03` is `4`. One such as `4.1` or `4-5` is passed over, as `4A` is.
 
@@ -46,25 +53,31 @@
 - A line of a speech is a parenthetical only if it starts with `(`, and its first `)` is its very last
   character.
 - Names wrap at 38 columns, and headings and transitions at 60.
-- Fountain's emphasis, centering, dual dialogue and forced page breaks (`===`) aren't applied. Their
-  marks count as text, except that a paragraph's leading `>` makes all its lines a transition.
-- Any line that starts with `=`, such as `===`, is a synopsis. A section or a synopsis is dropped if it
-  comes after a blank line or a heading. Inside a paragraph, it's text.
+- Fountain's emphasis, centering and dual dialogue aren't applied. Their marks count as text, except
+  that a paragraph's leading `>` makes all its lines a transition.
+- A line of three or more `=` and nothing else, apart from comments and the spaces at its ends, is a page
+  break. Any other line that starts with `=` is a synopsis. A section, a synopsis or a page break counts
+  as one if it comes after a blank line or a heading. Inside a paragraph, it's text.
 
 **Page breaks**
 - One blank line separates paragraphs, except at the top of a page.
+- A page ends at `===`, and whatever is printed next starts the next page, even a transition. Several with
+  nothing printed between them are one. One does nothing if nothing is printed before it or after it, or if
+  the page ends there anyway. A paragraph with nothing to print, such as a lone `!`, counts as nothing.
+- A `===` between a heading and the first words of its scene acts as if it were above that heading.
 - A speech that runs over a page ends with (MORE), and resumes under its name with (CONT'D).
 - A split speech or paragraph keeps two lines on each side, a parenthetical keeps the line after it,
   and a transition doesn't start a page. These give way only if a page has no other place to end.
-- An empty scene's heading is moved down to the next page too, unless it ends the script or its page is
-  all headings and names, as in an outline. So is a name whose speech has nothing to print. After a
-  page's worth of empty scenes, a page can end with just a name, its parenthetical and (MORE).
+- An empty scene's heading is moved down to the next page too, unless it ends the script, a `===` ends
+  its page, or its page is all headings and names, as in an outline. So is a name whose speech has nothing
+  to print. After a page's worth of empty scenes, a page can end with just a name, its parenthetical and
+  (MORE).
 - A script is refused if a heading or a name is so long that nothing can follow it on its page.
 
 **Lengths**
 - A scene's lines include the blank above its heading, and any (MORE) and (CONT'D). So a scene that
   moves on the page can gain or lose a few lines.
-- Unused space at the foot of a page, and text before the first heading, count toward no scene.
+- Unused space at the foot of a page, a `===`, and text before the first heading count toward no scene.
 - The Total row adds up the rounded scenes, so it can differ from the number of pages.
 
 **Days**
@@ -82,7 +95,8 @@
 **Blocks**
 - A title page's lines are read as any others are, without their comments or the spaces at their ends. So
   an indented `Episode:` counts, and one in a comment doesn't. A tab or a no-break space is a space there.
-- An episode's number is in the digits 0 to 9, and may be 0.
+- An episode's number is in the digits 0 to 9, and may be 0. Leading zeros count toward its four digits, so
+  `00004` is refused, on a title page and in a schedule.
 - Only an episode's leading zeros are dropped, so `04:3` is `4:3`, and `4:03` isn't. A refusal names a
   scene as the report would.
 - Scripts are read in the order that they're given, and then the schedule. The first fault is the one
