@@ -13,6 +13,7 @@ FRONT_NUMBER = re.compile(r"([0-9]+[A-Z]*)\.?\s+(?=INT|EXT|I/E)")
 DOUBTFUL = re.compile(r"(EST\.\s*|\.)[0-9]", re.IGNORECASE)
 SCENE_NUMBER = re.compile(r"#([0-9A-Za-z.-]+)#$")
 SECTION_OR_SYNOPSIS = re.compile(r"#+(\s|$)|=")
+PAGE_BREAK = re.compile(r"={3,}")
 TITLE_PAGE = re.compile(r"(title|episode|series|credit|authors?|source|draft date|contact):", re.IGNORECASE)
 COMMENT_START = re.compile(r"/\*|\[\[")
 COMMENT_END = {"/*": "*/", "[[": "]]"}
@@ -27,7 +28,7 @@ class ScriptError(Exception):
 
 @dataclass
 class Paragraph:
-    kind: str  # "action", "speech" or "transition"
+    kind: str  # "action", "speech", "transition" or "page_break", which has no lines
     lines: list
     speaker: str = ""
 
@@ -51,13 +52,15 @@ def parse(text):
     script = Script()
     paragraphs = script.opening
     last_whole = "0"  # The latest scene number that's all digits.
-    for index, (numbers, lines) in enumerate(_blocks(text)):
+    for index, (numbers, lines, breaks) in enumerate(_blocks(text)):
         if index == 0 and TITLE_PAGE.match(lines[0]):
             script.title_page = list(zip(numbers, lines))
             continue
         if _is_doubtful(lines[0]):
             advice = "! at its start makes it action, and a number at its end, such as #12#, makes it a heading"
             raise ScriptError(numbers[0], f"this could be action or a heading: {advice}")
+        if 0 in breaks:
+            paragraphs.append(Paragraph("page_break", []))
         if _is_heading(lines[0]):
             scene = _scene(lines[0], numbers[0], last_whole)
             if scene.number.isdigit():
@@ -65,6 +68,8 @@ def parse(text):
             script.scenes.append(scene)
             paragraphs = scene.paragraphs
             lines = lines[1:]
+            if 1 in breaks:
+                paragraphs.append(Paragraph("page_break", []))
         if lines:
             paragraphs.append(_paragraph(lines))
     return script
@@ -110,24 +115,29 @@ def _printed_lines(text):
 
 
 def _blocks(text):
-    """Yields each run of lines, with their numbers. A heading in capitals starts a new one."""
-    numbers, lines = [], []
+    """Yields each run of lines, with their numbers. A heading in capitals starts a new one.
+
+    With each come its page breaks, as how many of its lines are above them. That's 0, or 1 under a heading.
+    """
+    numbers, lines, breaks = [], [], []
     for number, line in _printed_lines(text):
         if lines and (not line or _is_heading_in_capitals(line)):
-            yield numbers, lines
-            numbers, lines = [], []
+            yield numbers, lines, breaks
+            numbers, lines, breaks = [], [], []
         if not line:
             continue
 
-        # Sections (#) and synopses (=) aren't printed. Inside a paragraph, those marks are text.
+        # Sections (#), synopses (=) and page breaks (===) aren't printed. Inside a paragraph, they're text.
         if SECTION_OR_SYNOPSIS.match(line):
             is_inside_paragraph = len(lines) > 1 or (lines and not _is_heading(lines[0]))
             if not is_inside_paragraph:
+                if PAGE_BREAK.fullmatch(line):
+                    breaks.append(len(lines))
                 continue
         numbers.append(number)
         lines.append(line)
     if lines:
-        yield numbers, lines
+        yield numbers, lines, breaks
 
 
 def _is_heading(line):

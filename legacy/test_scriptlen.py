@@ -1,3 +1,4 @@
+import itertools
 import unittest
 
 from scriptlen import Paragraph, Scene, ScriptError, estimate_eighths, parse
@@ -56,6 +57,20 @@ class Parsing(unittest.TestCase):
     def test_an_open_comment_is_refused(self):
         with self.assertRaisesRegex(ScriptError, "line 3: .* never closed"):
             paragraphs("[[fix this\n\nINT. NEXT")
+
+    def test_turning_a_synopsis_into_a_page_break_changes_no_number_or_estimate(self):
+        def outcome(lines, mark):
+            try:
+                script = parse("\n".join(lines).replace("?", mark))
+            except ScriptError as error:
+                return str(error)
+            scenes = [(scene.number, scene.line, estimate_eighths(scene)) for scene in script.scenes]
+            return len(script.title_page), scenes
+
+        # Under "INT. A", the long line is one byte short of a second eighth.
+        choices = ["?", "", "INT. A", "ext. b", "EST. 1962", "Title: Eko", "ADE", "x" * 218]
+        for lines in itertools.product(choices, repeat=5):
+            self.assertEqual(outcome(lines, "==="), outcome(lines, "= a"), lines)
 
 
 class Estimating(unittest.TestCase):

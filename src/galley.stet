@@ -19,8 +19,8 @@ pub data Line {
   text: Text,
   scene: Size?,  // A position among the script's scenes, or none before the first heading.
 
-  // A block is a heading, a speech, a transition or a paragraph of action. They're numbered in the
-  // script's order.
+  // A block is a heading, a speech, a transition, a paragraph of action or a page break, which has
+  // no lines. They're numbered in the script's order.
   block: Size,
 }
 
@@ -106,7 +106,7 @@ fn set_paragraph(paragraph: Paragraph, scene: Size?, block: Size) -> List<Line> 
   claim is_block(result, scene, block)
   claim match paragraph {
     :speech(speaker, _) => ink_on(speaker_of(result, block)) == ink(speaker)
-    :action(_) | :transition(_) => every line in result { not line.is_spoken() }
+    :action(_) | :transition(_) | :page_break => every line in result { not line.is_spoken() }
   }
 
   var lines = List<Line>()
@@ -117,6 +117,7 @@ fn set_paragraph(paragraph: Paragraph, scene: Size?, block: Size) -> List<Line> 
       lines = set(:speaker, speaker, scene, block)
       for text in texts { lines.append(set(style_in_speech(text), text, scene, block)) }
     }
+    :page_break => {}
   }
 
   lines

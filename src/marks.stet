@@ -43,6 +43,7 @@ spec fn paragraph_marks(paragraph: Paragraph, scene: Int?, block: Int) -> [Mark]
     :transition(texts) => texts.flat_map(text => marks(text, :transition, scene, block))
     :speech(speaker, texts) => marks(speaker, :speaker, scene, block)
       + texts.flat_map(text => marks(text, spoken_style(text), scene, block))
+    :page_break => []
   }
 }
 

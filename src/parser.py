@@ -29,4 +29,6 @@ def _paragraph(paragraph: scriptlen.Paragraph) -> Paragraph:
             return Paragraph.speech(paragraph.speaker, paragraph.lines)
         case "transition":
             return Paragraph.transition(paragraph.lines)
+        case "page_break":
+            return Paragraph.page_break
     raise ValueError(f"unknown kind of paragraph: {paragraph.kind}")

@@ -6,6 +6,7 @@ pub type Paragraph =
   | action(lines: List<Text>)
   | speech(speaker: Text, lines: List<Text>)
   | transition(lines: List<Text>)
+  | page_break
 
 pub data Scene {
   number: Text,

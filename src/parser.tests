@@ -114,3 +114,37 @@ test "only a key in the script's first line starts a title page" {
   expect read_script("{first}\n\nSeries: Eko\n\nINT. A").opening
     == [:action([first]), :action(["Series: Eko"])]
 }
+
+fn paragraphs_in(text: Str) -> List<Paragraph> {
+  read_script("INT. A\n{text}").scenes[0].paragraphs
+}
+
+test "three or more = are a page break, with any comments, and spaces at their ends" {
+  above = each("", "\n", "# Act two\n", "[[check]]\n")
+  line =
+    each("===", "========", " \t===\u{a0}", "/* ad */ === [[break]]", "=[[x]]==", "=\u{200b}==")
+  expect paragraphs_in("{above}{line}{each("\n", "\n\n")}ADE\nNo.")
+    == [:page_break, :speech("ADE", ["No."])]
+}
+
+test "any other line that starts with = is still a synopsis" {
+  line = each("=", "==", "=== Act two", "= = =", "=== ===", "===.", "==[[=]]")
+  expect paragraphs_in("\n{line}\n\nRain.") == [:action(["Rain."])]
+}
+
+test "=== inside a paragraph is text" {
+  expect paragraphs_in("Rain.\n===\n\nADE\n===\nNo.\n\n!===")
+    == [:action(["Rain.", "==="]), :speech("ADE", ["===", "No."]), :action(["==="])]
+}
+
+test "a page break above a heading is in the scene before it" {
+  script = read_script("FADE IN:\n\n===\nINT. A\n===\nINT. B")
+  expect script.opening == [:action(["FADE IN:"]), :page_break]
+  expect script.scenes.map(scene => scene.paragraphs.size) == [1, 0]
+}
+
+test "=== on a title page, or above it, leaves it a title page" {
+  script = read_script("{each("", "===\n", "===\n\n")}Title: Eko\n===\nEpisode: 4\n\nINT. A")
+  expect script.title_page.map(line => line.text) == ["Title: Eko", "===", "Episode: 4"]
+  expect script.opening.is_empty()
+}
