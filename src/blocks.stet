@@ -5,6 +5,11 @@ pub spec fn Line.fits(self) -> Bool { is_line(@text, @style.width) }
 pub spec fn Line.is_spoken(self) -> Bool { @style is :dialogue | :parenthetical }
 pub spec fn Line.is_heading_or_name(self) -> Bool { @style is :heading | :speaker }
 
+pub spec fn Galley.breaks_above(self, at: Int) -> Bool {
+  0 < at < @lines.size
+    and any block in @lines[at - 1].block..@lines[at].block { @breaks.has(block) }
+}
+
 // A block stays in one scene, and a heading or a name comes only at its top.
 spec fn may_follow(above: Line, below: Line) -> Bool {
   above.block != below.block

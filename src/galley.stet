@@ -27,6 +27,7 @@ pub data Line {
 pub type Galley {
   pub readonly lines: List<Line> = [],
   block_count: Size = 0,
+  pub readonly breaks: Set<Size> = Set(),  // The blocks that are page breaks.
 
   // For each speech's block, the name that would head a page on which it carries on.
   pub readonly continued_names: Map<Size, List<Line>> = Map(),
@@ -74,8 +75,20 @@ fn Galley.add_paragraphs(edit self, paragraphs: [Paragraph], scene: Size?) {
       none
     }
 
+    if paragraph is :page_break { @breaks.add(block) }
     @add_block(set_paragraph(paragraph, scene, block), name, scene)
   }
+}
+
+// Whether the writer put a page break between lines[at] and the line before it.
+pub fn Galley.has_break_above(self, at: Size) -> Bool {
+  require 0 < at < @lines.size
+
+  for block in @lines[at - 1].block..@lines[at].block {
+    if @breaks.has(block) { return true }
+  }
+
+  false
 }
 
 fn Galley.add_block(

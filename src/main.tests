@@ -323,7 +323,7 @@ test "sections and synopses between paragraphs change nothing" (seed: u64) with 
 
     while rng.chance(0.4) {
       sections: List<Text> = ["# Act one\n", "###\tThe row\n", "#\u{a0}Two\n", "#\n", "##\n\n"]
-      text.add(drawn.one_of(edit rng, sections + ["= They meet.\n", "===\n\n"]))
+      text.add(drawn.one_of(edit rng, sections + ["= They meet.\n", "==\n\n", "=== Act two\n"]))
     }
 
     text.add(block.fountain())
@@ -440,6 +440,7 @@ table Scrap     | text: Str {
   action        | "\n\n!"
   transition    | "\n\n>"
   section       | "\n#"
+  page_break    | "\n\n===\n"
   note          | "[[\n]]"
   open_bracket  | "("
   close_bracket | ")"
@@ -729,5 +730,240 @@ test "a drawn block's days, statuses and exit code are the model's" (seed: u64) 
     (day_table, exit_code) = model.day_report(measured, shoot)
     stdout = "{model.scene_table(measured)}\n{model.episode_table(block, shoot)}\n{day_table}"
     expect run_shuffled(edit rng, files + ["--block", file]) == CommandResult { exit_code, stdout }
+  })
+}
+
+const two_acts = """
+  Title: Balogun Market
+  Episode: 4
+
+  INT. STALL - DAY
+
+  The cash box is empty.
+
+  ỌLÁDÚNNÍ
+  Who locked up?
+
+  ===
+
+  # Act two
+
+  EXT. ROAD - DAY
+
+  Rain.
+
+  ADÉ
+  Me, Ma.
+
+  ỌLÁDÚNNÍ
+  When?
+
+  She waits.
+
+  """
+
+test "an act starts on a fresh page" with scenarios {
+  with_tool(() => {
+    write_file("ep.fountain", two_acts)
+    stdout = """
+      -------------------------- page 1 --------------------------
+      INT. STALL - DAY
+
+      The cash box is empty.
+
+                            ỌLÁDÚNNÍ
+                Who locked up?
+
+      -------------------------- page 2 --------------------------
+      EXT. ROAD - DAY
+
+      Rain.
+
+                            ADÉ
+                Me, Ma.
+
+                            ỌLÁDÚNNÍ
+                When?
+
+      She waits.
+
+      """
+    expect run_command("ep.fountain --pages") == CommandResult { stdout }
+  })
+}
+
+test "days are judged on the pages that breaks make" with scenarios {
+  with_tool(() => {
+    write_file("ep.fountain", two_acts)
+    write_file("days.csv", "day,allowance,scenes\nMon,1/8,2\nTue,1/8,1\n")
+    stdout = """
+      Scene  Lines  Old  New  Change  Heading
+      1          6  1/8  1/8       0  INT. STALL - DAY
+      2         11  1/8  2/8    +1/8  EXT. ROAD - DAY
+      Total     17  2/8  3/8    +1/8
+
+      Day  Allowance  Old  New  Change  Verdict          Scenes
+      Mon        1/8  1/8  2/8    +1/8  NOW OVER by 1/8  2
+      Tue        1/8  1/8  1/8       0  fits             1
+
+      Days over their allowance: 1 of 2. The old estimate missed 1.
+
+      """
+    expect run_command("ep.fountain days.csv") == CommandResult { exit_code: 1, stdout }
+  })
+}
+
+test "whatever is printed after a break starts the next page" with scenarios {
+  with_tool(() => {
+    write_file(
+      "ep.fountain",
+      "ACT ONE\n\n===\n\nINT. BUKA - NIGHT\n\nThe lights go.\n\n  =====  [[ad break]]\n\n"
+        + "SMASH CUT TO:\n\nA match flares.\n\n===\nADÉ\nWho's there?\n",
+    )
+    stdout = """
+      -------------------------- page 1 --------------------------
+      ACT ONE
+
+      -------------------------- page 2 --------------------------
+      INT. BUKA - NIGHT
+
+      The lights go.
+
+      -------------------------- page 3 --------------------------
+                                                     SMASH CUT TO:
+
+      A match flares.
+
+      -------------------------- page 4 --------------------------
+                            ADÉ
+                Who's there?
+
+      """
+    expect run_command("ep.fountain --pages") == CommandResult { stdout }
+  })
+}
+
+test "breaks at either end, or in a row, make no empty page" with scenarios {
+  with_tool(() => {
+    write_file(
+      "ep.fountain",
+      "Title: Eko\n===\n\n===\n\nINT. BUKA - DAY\n\nAdé eats.\n\n===\n\n# Act two\n\n"
+        + "===\n===\n\nEXT. ROAD - DAY\n\nAdé runs.\n\n===\n\n/* Act three is cut. */\n",
+    )
+    stdout = """
+      -------------------------- page 1 --------------------------
+      INT. BUKA - DAY
+
+      Adé eats.
+
+      -------------------------- page 2 --------------------------
+      EXT. ROAD - DAY
+
+      Adé runs.
+
+      """
+    expect run_command("ep.fountain --pages") == CommandResult { stdout }
+  })
+}
+
+test "other lines of = don't end a page" with scenarios {
+  with_tool(() => {
+    write_file(
+      "ep.fountain",
+      "INT. BUKA - DAY\n\nAdé eats.\n\n==\n\n=== Act two\n\n"
+        + "The sign reads:\n===\nNo credit.\n\n= = =\n\nAdé pays.\n",
+    )
+    stdout = """
+      -------------------------- page 1 --------------------------
+      INT. BUKA - DAY
+
+      Adé eats.
+
+      The sign reads:
+      ===
+      No credit.
+
+      Adé pays.
+
+      """
+    expect run_command("ep.fountain --pages") == CommandResult { stdout }
+  })
+}
+
+fn bank_queue(customers: Size) -> Text {
+  "INT. BANK - DAY\n\n" + List.filled_by(customers, at => "Customer {at + 1} waits.\n").join("")
+}
+
+test "a break where a page ends anyway adds no page" with scenarios {
+  with_tool(() => {
+    second = "EXT. BANK - DAY\n\nAdé gives up.\n"
+    third = "EXT. ROAD - DAY\n\nAdé walks.\n"
+    write_file("ep.fountain", "{bank_queue(54)}\n===\n\n{second}\n===\n\n{third}")
+    rule = "-".repeat(26)
+    stdout = "{rule} page 1 {rule}\n{bank_queue(54)}\n{rule} page 2 {rule}\n{second}\n"
+      + "{rule} page 3 {rule}\n{third}"
+    expect run_command("ep.fountain --pages") == CommandResult { stdout }
+  })
+}
+
+test "a break counts toward no scene, and doesn't end one" with scenarios {
+  with_tool(() => {
+    reasons = List.filled_by(7, at => "Reason {at + 1}.\n").join("")
+    write_file(
+      "ep.fountain",
+      "{bank_queue(45)}\n===\n\nINT. OFFICE - DAY\n\nADÉ\n{reasons}\n===\n\n"
+        + "EXT. BANK - DAY\n\nAdé leaves.\n\n===\n\nThe door shuts.\n",
+    )
+    write_file("days.csv", "day,allowance,scenes\nMon,1/8,2\nTue,7/8,1 3\n")
+    stdout = """
+      Scene  Lines  Old    New  Change  Heading
+      1         47  5/8    7/8    +2/8  INT. BANK - DAY
+      2         10  1/8    1/8       0  INT. OFFICE - DAY
+      3          4  1/8    1/8       0  EXT. BANK - DAY
+      Total     61  7/8  1 1/8    +2/8
+
+      Day  Allowance  Old  New  Change  Verdict          Scenes
+      Mon        1/8  1/8  1/8       0  fits             2
+      Tue        7/8  6/8    1    +2/8  NOW OVER by 1/8  1 3
+
+      Days over their allowance: 1 of 2. The old estimate missed 1.
+
+      """
+    expect run_command("ep.fountain days.csv") == CommandResult { exit_code: 1, stdout }
+  })
+}
+
+test "a block's Pages column counts the pages that breaks make" with scenarios {
+  with_tool(() => {
+    write_file("ep4.fountain", two_acts)
+    write_file(
+      "ep5.fountain",
+      "Episode: 5\n\nINT. DANFO - DAY\n\nAdé sleeps.\n\n===\n\nEXT. ROAD - DAY\n\n"
+        + "Adé wakes.\n\n===\n\nINT. BUKA - DAY\n\nAdé eats.\n\n===\n",
+    )
+    write_file("days.csv", "day,allowance,scenes\nMon,2/8,4:2 5:2\nTue,2/8,4:1 5:1\n")
+    stdout = """
+      Scene  Lines  Old  New  Change  Heading
+      4:1        6  1/8  1/8       0  INT. STALL - DAY
+      4:2       11  1/8  2/8    +1/8  EXT. ROAD - DAY
+      5:1        3  1/8  1/8       0  INT. DANFO - DAY
+      5:2        3  1/8  1/8       0  EXT. ROAD - DAY
+      5:3        3  1/8  1/8       0  INT. BUKA - DAY
+      Total     26  5/8  6/8    +1/8
+
+      Episode  Pages  Old  New  Change  Status
+      4            2  2/8  3/8    +1/8  wraps Tue
+      5            3  3/8  3/8       0  1/8 not scheduled
+
+      Day  Allowance  Old  New  Change  Verdict          Scenes
+      Mon        2/8  2/8  3/8    +1/8  NOW OVER by 1/8  4:2 5:2
+      Tue        2/8  2/8  2/8       0  fits             4:1 5:1
+
+      Days over their allowance: 1 of 2. The old estimate missed 1.
+      Scenes not scheduled: 5:3
+
+      """
+    expect run_command("--block ep5.fountain ep4.fountain days.csv")
+      == CommandResult { exit_code: 1, stdout }
   })
 }

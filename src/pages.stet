@@ -43,12 +43,28 @@ spec fn strands(lines: [Line], at: Int) -> Bool {
 }
 
 // The heading of an empty scene has nothing to be parted from, and nor has a name with no words.
-// Even so, one ends a page only at the end of the script, or if the page is all headings and names.
+// Even so, one ends a page only at the end of the script, or if the page is all headings and names,
+// unless the writer ends the page there.
 spec fn ends_well(lines: [Line], start: Int, end: Int) -> Bool {
   0 <= start < end <= lines.size
     and (end == lines.size
       or not lines[end - 1].is_heading_or_name()
       or every at in start..end { lines[at].is_heading_or_name() })
+}
+
+// Whether one of the writer's page breaks makes lines[at] start a page. It's just above that line,
+// or else between the heading that starts there and the rest of its scene.
+spec fn is_forced(galley: Galley, at: Int) -> Bool {
+  not strands(galley.lines, at) and any below in at..galley.lines.size {
+    galley.breaks_above(below) and is_all_heading(galley.lines, at, below)
+  }
+}
+
+// Whether all the lines from `start` up to `end` are of the heading of lines[end]'s scene.
+spec fn is_all_heading(lines: [Line], start: Int, end: Int) -> Bool {
+  0 <= start <= end < lines.size and every at in start..end {
+    lines[at].style is :heading and lines[at].scene == lines[end].scene
+  }
 }
 
 // Whether a page that ended before lines[at] would end in the middle of a speech.
@@ -96,7 +112,8 @@ pub fn paginate(galley: Galley, height: Size) -> List<Page> {
   // **A heading or a name is never stranded at the foot of a page.**
   claim if succeeds {
     every page in result {
-      not strands(galley.lines, page.end) and ends_well(galley.lines, page.start, page.end)
+      not strands(galley.lines, page.end)
+        and (is_forced(galley, page.end) or ends_well(galley.lines, page.start, page.end))
     }
   }
 
@@ -134,14 +151,15 @@ pub fn paginate(galley: Galley, height: Size) -> List<Page> {
   pages
 }
 
-// A page ends at the last good break that fits, or at the last poor one if it has no good one.
+// A page ends at the writer's next page break if that fits. Otherwise it ends at the last good
+// break that fits, or at the last poor one if it has no good one.
 fn page_end(galley: Galley, start: Size, height: Size) -> Size? {
   require start < galley.lines.size
 
   claim if result is some(end) {
     start < end <= galley.lines.size
       and not strands(galley.lines, end)
-      and ends_well(galley.lines, start, end)
+      and (is_forced(galley, end) or ends_well(galley.lines, start, end))
       and page_rows(galley, start, end).size <= height
   }
 
@@ -152,6 +170,8 @@ fn page_end(galley: Galley, start: Size, height: Size) -> Size? {
       strands(galley.lines, end) or page_rows(galley, start, end).size > height
     }
   }
+
+  if forced_end(galley, start, height) is some(end) { return end }
 
   var last_resort: Size? = none
   for end in reverse start + 1..min(start + height, galley.lines.size) + 1 {
@@ -181,6 +201,30 @@ fn page_end(galley: Galley, start: Size, height: Size) -> Size? {
   }
 
   last_resort
+}
+
+// Where the writer's next page break ends the page, if all that's above it fits.
+fn forced_end(galley: Galley, start: Size, height: Size) -> Size? {
+  for end in start + 1..min(start + height + 1, galley.lines.size) {
+    if is_forced_break(galley, end) {
+      return if rows_between(galley, start, end).size <= height { end } else { none }
+    }
+  }
+
+  none
+}
+
+// A page break right under a heading would strand it, so that one ends the page above the heading.
+fn is_forced_break(galley: Galley, at: Size) -> Bool {
+  require 0 < at < galley.lines.size
+
+  for below in at..galley.lines.size {
+    if galley.lines[below].scene != galley.lines[at].scene { return false }
+    if galley.has_break_above(below) { return break_before(galley.lines, at) is not :forbidden }
+    if galley.lines[below].style is not :heading { return false }
+  }
+
+  false
 }
 
 type Break = good | poor | forbidden

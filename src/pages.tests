@@ -62,6 +62,40 @@ test "a speech of three lines isn't split" {
   expect laid_out("INT. A\n\na\n\nADE\nb\nc\nd", 7) == ["INT. A//a", "ADE/b/c/d"]
 }
 
+test "a page ends at ===, wherever on the page that is" {
+  height = each(3..12)
+  expect laid_out("INT. A\n\na\n\n===\n\nb", height) == ["INT. A//a", "b"]
+  expect laid_out("INT. A\n\na\n\n===\n\nCUT TO:", height) == ["INT. A//a", "CUT TO:"]
+}
+
+test "what doesn't fit above === is split as usual, and the break still holds" {
+  expect laid_out("INT. A\n\na\n\nb\nc\nd\ne\n\n===\n\nf", each(6, 7))
+    == ["INT. A//a//b/c", "d/e", "f"]
+}
+
+test "a paragraph that prints nothing doesn't get a page from the breaks around it" {
+  gap = "===\n\n{each("!", ">", "\u{301}", "@\n\u{301}")}\n\n===\n\n"
+  expect laid_out("{gap}INT. A\n\na\n\n{gap}b\n\n{gap}", 9) == ["INT. A//a", "b"]
+}
+
+test "=== under a heading doesn't strand it, but ends the page above it" {
+  above = each("", "===\n")
+  gap = each("\n===\n", "\n\n===\n\n", "\n\n!\n\n===\n\n!\n\n===\n")
+  expect laid_out("INT. A\n\na\n\n{above}INT. B{gap}b", each(3..12)) == ["INT. A//a", "INT. B//b"]
+  expect laid_out("{above}INT. A{gap}ADE\na", 9) == ["INT. A//ADE/a"]
+}
+
+test "a heading of two lines goes down whole with the text under its ===" {
+  long = "x".repeat(60)
+  expect laid_out("a\n\nINT. {long}\n===\nb", each(4..9)) == ["a", "INT./{long}//b"]
+}
+
+test "an empty scene stays in the act that it ends" {
+  expect laid_out("INT. A\n\na\n\nINT. B\n{each("===\nINT. C", "INT. C\n===")}\nc", 20)
+    == ["INT. A//a//INT. B", "INT. C//c"]
+  expect laid_out("INT. A\n\na\n\nINT. B\n===\n!", 20) == ["INT. A//a//INT. B"]
+}
+
 // Generated scripts are made of these.
 table Piece     | text: Str {
   heading       | "\nINT. A\n"
@@ -73,6 +107,7 @@ table Piece     | text: Str {
   lines         | "One.\nTwo.\nThree.\n"
   parenthetical | "(beat)\n"
   transition    | "\nCUT TO:\n"
+  page_break    | "\n===\n"
 }
 
 // The tallest opening above is two rows of heading, a blank, two of name, one more and (MORE).
