@@ -20,7 +20,8 @@ pub data Typed {
 // A heading, a speech, a transition or a paragraph of action.
 pub data Block { scene: Int?, lines: List<Typed> }
 
-pub data Drawn { blocks: List<Block>, numbers: List<Text> }
+// `breaks` has the block that's below each page break, or the number of blocks for one at the end.
+pub data Drawn { blocks: List<Block>, numbers: List<Text>, breaks: List<Int> = [] }
 
 pub fn spelled(letters: [Letter]) -> Text { letters.map(letter => letter.text).join("") }
 pub fn ascii(text: Str) -> List<Letter> { text.char_list().map(char => Letter { text: "{char}" }) }
@@ -174,6 +175,13 @@ pub fn script(edit rng: Rng) -> Drawn {
   Drawn { blocks, numbers }
 }
 
+// The same, with a few page breaks or many. Each is as likely under a heading as anywhere else.
+pub fn script_with_breaks(edit rng: Rng) -> Drawn {
+  var drawn = script(edit rng)
+  for _ in 0..some_count(edit rng, 6, 60) { drawn.breaks.push(rng.below(drawn.blocks.size + 1)) }
+  drawn
+}
+
 // The block's lines in the script's file. A transition is forced if it has several.
 pub fn Block.fountain(self) -> Text {
   var text = ""
@@ -185,7 +193,15 @@ pub fn Block.fountain(self) -> Text {
   text
 }
 
-pub fn Drawn.fountain(self) -> Text { @blocks.map(block => block.fountain() + "\n").join("") }
+pub fn Drawn.fountain(self) -> Text {
+  var text = ""
+  for at in 0..=@blocks.size {
+    text.add("===\n\n".repeat(@breaks.count(below => below == at)))
+    if @blocks.get(at) is some(block) { text.add(block.fountain() + "\n") }
+  }
+
+  text
+}
 
 pub fn Drawn.follows_heading(self, at: Int) -> Bool {
   at > 0 and @blocks[at - 1].lines[0].kind is :heading

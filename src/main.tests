@@ -386,6 +386,16 @@ test "a script is measured as it looks, whatever was pasted into it" (seed: u64)
   })
 }
 
+test "a drawn script with page breaks has the model's pages and lengths" (seed: u64)
+    with scenarios {
+  var rng = random.new(seed)
+  script = drawn.script_with_breaks(edit rng)
+  with_tool(() => {
+    expect_pages_of(script, script.fountain())
+    expect run_command("drawn") == CommandResult { stdout: model.scene_report(script) }
+  })
+}
+
 // Each allowance is within an eighth of the day's old or new total, where a verdict changes.
 fn drawn_days(edit rng: random.Rng, lengths: [model.Length]) -> List<model.Day> {
   var days = List<model.Day>()
@@ -679,7 +689,12 @@ test "a scene is never taken from another episode" with scenarios {
 fn write_drawn_block(edit rng: random.Rng) -> (List<Text>, List<model.Episode>) {
   var files = List<Text>(), block = List<model.Episode>()
   for number in rng.sample([0, 1, 2, 9, 10, 11, 100, 9999], rng.between(1, 3)).sorted() {
-    script = drawn.script(edit rng)
+    script = if rng.chance(0.5) {
+      drawn.script(edit rng)
+    } else {
+      drawn.script_with_breaks(edit rng)
+    }
+
     file = "{number}{drawn.one_of(edit rng, [".fountain", "csv", ".csv.txt"])}"
     title_page = drawn.one_of(edit rng, [
       "Episode: ",

@@ -85,8 +85,24 @@ fn merit(foot: Line, next: Line?) -> Int {
   if foot.kind is :parenthetical | :transition or foot.above < 1 or foot.below < 2 { 1 } else { 2 }
 }
 
+// The block that a page break puts at the top of a page. A heading stays with its scene's text.
+fn block_at_top(script: Drawn, below: Int) -> Int {
+  is_text = script.blocks.get(below) is some(block) and block.lines[0].kind is not :heading
+  if is_text and script.follows_heading(below) { below - 1 } else { below }
+}
+
+// Each act is laid out as if it were a whole script.
 pub fn pages(script: Drawn) -> List<List<Row>> {
-  lines = all_lines(script)
+  tops = script.breaks.map(below => block_at_top(script, below))
+  var acts = Map<Int, List<Line>>()
+  for line in all_lines(script) {
+    acts.get_or_insert(tops.count(top => top <= line.block), []).push(line)
+  }
+
+  acts.values().flat_map(lines => pages_of_act(script, lines))
+}
+
+fn pages_of_act(script: Drawn, lines: [Line]) -> List<List<Row>> {
   var laid_out = List<List<Row>>(), rest = lines[..]
   while not rest.is_empty() {
     var best = (0, 0)
