@@ -14,7 +14,8 @@ pub spec fn Galley.breaks_above(self, at: Int) -> Bool {
 spec fn may_follow(above: Line, below: Line) -> Bool {
   above.block != below.block
     or (above.scene == below.scene
-      and (above.is_heading_or_name() or not below.is_heading_or_name()))
+      and (above.is_heading_or_name() or not below.is_heading_or_name())
+      and (above.style is :heading or below.style is not :heading))
 }
 
 pub spec fn are_names_for(lines: [Line], scene: Size?, block: Size) -> Bool {

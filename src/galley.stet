@@ -48,11 +48,15 @@ pub type Galley {
 pub fn Galley.of(script: Script) -> Galley {
   // **The lines have each of the script's letters once, in order, and are rightly labeled.**
   claim marks_on(result.lines) == script_marks(script)
+  claim every block: Size { result.breaks.has(block) == is_page_break(script, block) }
 
   var galley = Galley {}
   galley.add_paragraphs(script.opening, none)
   for position, scene in script.scenes {
     invariant galley.block_count == heading_block(script, position)
+    invariant every block: Size {
+      galley.breaks.has(block) == is_break_before_scene(script, position, block)
+    }
 
     galley.add_block(set(:heading, scene.heading, position, galley.block_count), none, position)
     galley.add_paragraphs(scene.paragraphs, position)
@@ -64,9 +68,17 @@ pub fn Galley.of(script: Script) -> Galley {
 fn Galley.add_paragraphs(edit self, paragraphs: [Paragraph], scene: Size?) {
   claim @block_count == old @block_count + paragraphs.size
   claim marks_on(@lines) == marks_on(old @lines) + body_marks(paragraphs, scene, old @block_count)
+  claim every block: Size {
+    @breaks.has(block)
+      == ((old @breaks).has(block) or is_break_at(paragraphs, block - old @block_count))
+  }
 
   for at, paragraph in paragraphs {
     invariant @block_count == old @block_count + at
+    invariant every each: Size {
+      @breaks.has(each)
+        == ((old @breaks).has(each) or is_break_at(paragraphs[..at], each - old @block_count))
+    }
 
     block = @block_count
     name = if paragraph is :speech(speaker, _) {
@@ -83,6 +95,7 @@ fn Galley.add_paragraphs(edit self, paragraphs: [Paragraph], scene: Size?) {
 // Whether the writer put a page break between lines[at] and the line before it.
 pub fn Galley.has_break_above(self, at: Size) -> Bool {
   require 0 < at < @lines.size
+  claim result == @breaks_above(at)
 
   for block in @lines[at - 1].block..@lines[at].block {
     if @breaks.has(block) { return true }

@@ -1,6 +1,6 @@
 // Takes a parsed script to its pages and its scenes' lengths. The claims here join those of each
 // step, so that they start from the script's own words.
-import ./galley { Galley, Line, marks_on, script_marks }
+import ./galley { Galley, Line, is_page_break, marks_on, script_marks }
 import ./lengths { SceneLength, is_length_of }
 import ./pages { Page, written_lines }
 import ./parser { Script }
@@ -21,6 +21,15 @@ spec fn is_parted(page: Page, next: Page) -> Bool {
       or (foot.style is :speaker and foot.block == top.block))
 }
 
+// Whether all that a page's lines have above any page break is the heading of the scene below it.
+spec fn keeps_breaks(script: Script, lines: [Line]) -> Bool {
+  every at in 1..lines.size {
+    if any block in lines[at - 1].block..lines[at].block { is_page_break(script, block) } {
+      every line in lines[..at] { line.style is :heading and line.scene == lines[at].scene }
+    }
+  }
+}
+
 pub fn lay_out(script: Script) -> Layout {
   // **The pages have each of the script's letters once and in order,** with its accents, in its own
   // style, scene and block.
@@ -34,6 +43,12 @@ pub fn lay_out(script: Script) -> Layout {
         and not written_lines(page.rows).is_empty()
         and (at == 0 or not is_parted(result.pages[at - 1], page))
     }
+  }
+
+  // **What's printed after a page break starts a page,** under its heading if that would be
+  // stranded.
+  claim if succeeds {
+    every page in result.pages { keeps_breaks(script, written_lines(page.rows)) }
   }
 
   // Each scene is measured on these pages.
@@ -53,6 +68,7 @@ pub fn lay_out(script: Script) -> Layout {
   }
 
   proof pages_join(galley.lines, laid_out)
+  prove every page in laid_out { keeps_breaks(script, galley.lines[page.start..page.end]) }
   Layout { scenes: lengths.measure(script.scenes, laid_out), pages: laid_out }
 }
 

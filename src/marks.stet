@@ -27,6 +27,21 @@ spec fn marks_before_scene(script: Script, position: Int) -> [Mark] {
     + body_marks(scene.paragraphs, position - 1, block + 1)
 }
 
+// Whether the block with this number is one of the script's page breaks.
+pub spec fn is_page_break(script: Script, block: Int) -> Bool {
+  is_break_before_scene(script, script.scenes.size, block)
+}
+
+spec fn is_break_before_scene(script: Script, position: Int, block: Int) -> Bool {
+  scene = script.scenes.get(position - 1) else return is_break_at(script.opening, block)
+  is_break_before_scene(script, position - 1, block)
+    or is_break_at(scene.paragraphs, block - heading_block(script, position - 1) - 1)
+}
+
+spec fn is_break_at(paragraphs: [Paragraph], at: Int) -> Bool {
+  paragraphs.get(at) is some(:page_break)
+}
+
 spec fn heading_block(script: Script, position: Int) -> Int {
   script.opening.size + script.scenes.first_items(position).sum(scene => 1 + scene.paragraphs.size)
 }

@@ -60,6 +60,18 @@ spec fn is_forced(galley: Galley, at: Int) -> Bool {
   }
 }
 
+spec fn has_none_forced(galley: Galley, start: Int, end: Int) -> Bool {
+  every at in start + 1..end { not is_forced(galley, at) }
+}
+
+// If a page has a page break inside it, then all that's above the break is a heading that it would
+// have stranded.
+spec fn stops_at_breaks(galley: Galley, start: Int, end: Int) -> Bool {
+  every at in start + 1..end {
+    if galley.breaks_above(at) { is_all_heading(galley.lines, start, at) }
+  }
+}
+
 // Whether all the lines from `start` up to `end` are of the heading of lines[end]'s scene.
 spec fn is_all_heading(lines: [Line], start: Int, end: Int) -> Bool {
   0 <= start <= end < lines.size and every at in start..end {
@@ -117,6 +129,11 @@ pub fn paginate(galley: Galley, height: Size) -> List<Page> {
     }
   }
 
+  // **No page runs on past one of the writer's page breaks.**
+  claim if succeeds {
+    every page in result { stops_at_breaks(galley, page.start, page.end) }
+  }
+
   // Nothing runs off the page, and each page prints just its own lines, of which it has some.
   claim if succeeds {
     every page in result {
@@ -144,6 +161,12 @@ pub fn paginate(galley: Galley, height: Size) -> List<Page> {
   var pages = List<Page>(), start = 0
   while start < galley.lines.size {
     end = page_end(galley, start, height) else fail TooTall { scene: galley.lines[start].scene }
+    prove every at in start + 1..end {
+      if galley.breaks_above(at) { is_all_heading(galley.lines, start, at) }
+    } by {
+      heading_runs_to_top(galley, start, at, at)
+    }
+
     pages.push(Page { start, end, rows: rows_between(galley, start, end) })
     start = end
   }
@@ -159,6 +182,7 @@ fn page_end(galley: Galley, start: Size, height: Size) -> Size? {
   claim if result is some(end) {
     start < end <= galley.lines.size
       and not strands(galley.lines, end)
+      and has_none_forced(galley, start, end)
       and (is_forced(galley, end) or ends_well(galley.lines, start, end))
       and page_rows(galley, start, end).size <= height
   }
@@ -205,8 +229,27 @@ fn page_end(galley: Galley, start: Size, height: Size) -> Size? {
 
 // Where the writer's next page break ends the page, if all that's above it fits.
 fn forced_end(galley: Galley, start: Size, height: Size) -> Size? {
+  claim match result {
+    some(end) => start < end < galley.lines.size
+      and is_forced(galley, end)
+      and has_none_forced(galley, start, end)
+      and page_rows(galley, start, end).size <= height
+    none => every end in start + 1..min(start + height, galley.lines.size) + 1 {
+      has_none_forced(galley, start, end) or page_rows(galley, start, end).size > height
+    }
+  }
+
   for end in start + 1..min(start + height + 1, galley.lines.size) {
+    invariant has_none_forced(galley, start, end)
+
     if is_forced_break(galley, end) {
+      prove every later in end..galley.lines.size + 1 {
+        spaced(galley.lines, start, later).size
+          >= spaced(galley.lines, start, end).size + later - end
+      } by {
+        spaced_grows(galley.lines, start, end, later)
+      }
+
       return if rows_between(galley, start, end).size <= height { end } else { none }
     }
   }
@@ -217,6 +260,7 @@ fn forced_end(galley: Galley, start: Size, height: Size) -> Size? {
 // A page break right under a heading would strand it, so that one ends the page above the heading.
 fn is_forced_break(galley: Galley, at: Size) -> Bool {
   require 0 < at < galley.lines.size
+  claim result == is_forced(galley, at)
 
   for below in at..galley.lines.size {
     if galley.lines[below].scene != galley.lines[at].scene { return false }
