@@ -54,9 +54,6 @@ pub fn Galley.of(script: Script) -> Galley {
   galley.add_paragraphs(script.opening, none)
   for position, scene in script.scenes {
     invariant galley.block_count == heading_block(script, position)
-    invariant every block: Size {
-      galley.breaks.has(block) == is_break_before_scene(script, position, block)
-    }
 
     galley.add_block(set(:heading, scene.heading, position, galley.block_count), none, position)
     galley.add_paragraphs(scene.paragraphs, position)

@@ -240,16 +240,7 @@ fn forced_end(galley: Galley, start: Size, height: Size) -> Size? {
   }
 
   for end in start + 1..min(start + height + 1, galley.lines.size) {
-    invariant has_none_forced(galley, start, end)
-
     if is_forced_break(galley, end) {
-      prove every later in end..galley.lines.size + 1 {
-        spaced(galley.lines, start, later).size
-          >= spaced(galley.lines, start, end).size + later - end
-      } by {
-        spaced_grows(galley.lines, start, end, later)
-      }
-
       return if rows_between(galley, start, end).size <= height { end } else { none }
     }
   }

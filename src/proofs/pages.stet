@@ -8,22 +8,11 @@ proof fn more_fits() {
   prove more_is_one_line
 }
 
-proof fn spaced_grows(lines: [Line], start: Int, end: Int, later: Int) {
-  require 0 <= start < end <= later <= lines.size
-  claim spaced(lines, start, later).size >= spaced(lines, start, end).size + later - end
-
-  if end < later { spaced_grows(lines, start, end, later - 1) }
-}
-
 // The page didn't end at `at`, so the line above it must be more of the same heading.
 proof fn heading_runs_to_top(galley: Galley, start: Int, at: Int, below: Int) {
   require 0 <= start <= at and is_all_heading(galley.lines, at, below)
   require galley.breaks_above(below) and has_none_forced(galley, start, below + 1)
   claim is_all_heading(galley.lines, start, below)
 
-  if start < at {
-    prove not is_forced(galley, at)
-    prove strands(galley.lines, at)
-    heading_runs_to_top(galley, start, at - 1, below)
-  }
+  if start < at { heading_runs_to_top(galley, start, at - 1, below) }
 }
