@@ -51,6 +51,15 @@ and otherwise with 0.
   `[[notes]]`, `/* cuts */`, `# sections` and `= synopses`. A section needs a space or the line's end
   after its run of `#`, so `#EndSARS` is text.
 
+**To start a new page,** as for an act, put `===` on a line of its own, with a blank line above it.
+- Three or more `=` will do, with nothing else on the line but comments. `==` and `=== Act two` are
+  synopses. Inside a paragraph, `===` is text.
+- The break isn't printed, and doesn't end the scene. Neither it nor the space that it leaves counts
+  toward any scene.
+- It never makes an empty page. Several in a row are one, and one at the script's start or end does nothing.
+- Between a heading and the first words of its scene, it would strand the heading. So there it ends the
+  page above the heading, which starts the next.
+
 **A schedule** is CSV with the columns `day`, `allowance` and `scenes`, as in `Mon,4 2/8,1 2 12A`.
 
 **A page** has 56 lines. Action wraps at 60 columns, dialogue at 35 and parentheticals at 25. A scene
@@ -126,10 +135,11 @@ what's an accent, and how wide any other letter is.
 - The pages have every letter of the script once, in order, with its accents. Only spaces, with any
   accent that's on one, and characters that print nothing can be left out. Each letter is in the
   right style, scene and paragraph.
-- No page has more than 56 rows, or is empty.
+- No page has more than 56 rows, or is empty, wherever `===` is put.
 - No page ends between a heading and the rest of its scene, or between a name and its speech. Even one
-  with nothing under it ends a page only at the end of the script, or if the page is all headings and
-  names.
+  with nothing under it ends a page only at the end of the script, where a `===` ends the page, or if the
+  page is all headings and names.
+- Whatever is printed after a `===` starts a page. Only the heading of its own scene can be above it there.
 - There's one blank row between paragraphs, and none at the top of a page. It counts toward the scene
   below it. A page ends with (MORE), and the next starts with the same speaker's name, exactly when a
   speech runs over. Both count toward that speech's scene.
@@ -160,10 +170,11 @@ what's an accent, and how wide any other letter is.
 
 ## What's only tested
 - The Python parser and its estimate, and reading the files and the schedule's cells. That includes
-  which lines are headings, and these three rules:
+  which lines are headings or page breaks, and these four rules:
   - A heading is treated in the same way, whichever end its number is on.
   - Putting in a scene with a lettered number changes no other scene's number.
-  - The parser drops no line but a section, a synopsis, a comment or part of a title page.
+  - The parser drops no line but a section, a synopsis, a page break, a comment or part of a title page.
+  - Turning a synopsis into a page break changes no scene's number or old estimate.
 - In a block: telling the scripts from the schedule, reading an episode's number from a title page or a
   schedule, and that parsing one script has no effect on the next.
 - That an invisible character never hides a heading or a repeated day, and that a word processor's soft
@@ -171,7 +182,8 @@ what's an accent, and how wide any other letter is.
 - Each style's width and indent, that the writer's own line breaks are kept, and that a repeated name
   gets (CONT'D) unless it has it already.
 - Which of the allowed places a page ends at, and so how full it is. That includes keeping a line of
-  dialogue with a name that has a parenthetical under it.
+  dialogue with a name that has a parenthetical under it, that a `===` ends no page but its own, and that a
+  script with none is laid out as it was before there were page breaks.
 - Putting the proved cells and rows together for printing: the tables' titles and padding, and each
   page under its numbered rule.
 - That a sound script or schedule is never refused, and a refusal's message.
@@ -179,5 +191,6 @@ what's an accent, and how wide any other letter is.
 src/main.tests draws scripts and schedules at random, runs the whole command on them, and compares its
 pages, tables and exit code with those of a plain version, src/model.tests. Their headings take each
 form, with a number at either end or none. It also types them with title pages, comments, sections,
-synopses and invisible characters, which mustn't change the pages. Blocks are drawn too, with their files
-in any order, and each episode is compared with the plain version's layout of it alone.
+synopses and invisible characters, which mustn't change the pages. Some have page breaks, and the plain
+version lays out each of their acts alone. Blocks are drawn too, with their files in any order, and each
+episode is compared with the plain version's layout of it alone.
