@@ -119,12 +119,16 @@ That prints the following, and exits with 1, since Monday is over:
 
 ## What's proved
 The proofs start from the script that the Python module returns, and from the days as they're read
-from the schedule. So a heading or a name here is one that the module recognized, and NOTES.md has the
-cases that could surprise you. They cover runs that aren't refused. Unicode's tables are trusted to say
-what's an accent, and how wide any other letter is.
+from the schedule. So a heading, a name or a `===` here is one that the module recognized. If it misses a
+heading, a day can be added up from the wrong scenes, with no warning. NOTES.md and REVIEWS.md have the
+cases that could surprise you.
+
+The rules for pages and lengths hold for any input that isn't refused. Unicode's tables are trusted to
+say what's an accent, and how wide any other letter is.
 
 **Lines**
-- Invisible characters are taken out of a script before it's parsed, and that loses no letter or accent.
+- Taking invisible characters out of a script loses no letter or accent. That they're taken out is only
+  tested.
 - A combining accent takes no column. Typing one never changes how many lines a text takes at a given
   width.
 - Each line, with its accents on, fits its style's width, and is within 60 columns once it's indented.
@@ -136,9 +140,10 @@ what's an accent, and how wide any other letter is.
   accent that's on one, and characters that print nothing can be left out. Each letter is in the
   right style, scene and paragraph.
 - No page has more than 56 rows, or is empty, wherever `===` is put.
-- No page ends between a heading and the rest of its scene, or between a name and its speech. Even one
-  with nothing under it ends a page only at the end of the script, where a `===` ends the page, or if the
-  page is all headings and names.
+- No page ends between a heading and the rest of its scene, or between a name and the first line under
+  it. That line may be just a parenthetical.
+- A heading or a name with nothing under it can end a page in only three cases: the script ends there, a
+  `===` ends the page, or the page is all headings and names.
 - Whatever is printed after a `===` starts a page. Only the heading of its own scene can be above it there.
 - There's one blank row between paragraphs, and none at the top of a page. It counts toward the scene
   below it. A page ends with (MORE), and the next starts with the same speaker's name, exactly when a
@@ -177,15 +182,16 @@ what's an accent, and how wide any other letter is.
   - Turning a synopsis into a page break changes no scene's number or old estimate.
 - In a block: telling the scripts from the schedule, reading an episode's number from a title page or a
   schedule, and that parsing one script has no effect on the next.
-- That an invisible character never hides a heading or a repeated day, and that a word processor's soft
-  line break ends a line.
+- That an invisible character doesn't hide a heading or a repeated day. This is tested for the common
+  ones, such as a byte-order mark or a zero-width space. A few others do hide them, as REVIEWS.md shows.
+- That a word processor's soft line break ends a line.
 - Each style's width and indent, that the writer's own line breaks are kept, and that a repeated name
   gets (CONT'D) unless it has it already.
 - Which of the allowed places a page ends at, and so how full it is. That includes keeping a line of
   dialogue with a name that has a parenthetical under it, that a `===` ends no page but its own, and that a
   script with none is laid out as it was before there were page breaks.
-- Putting the proved cells and rows together for printing: the tables' titles and padding, and each
-  page under its numbered rule.
+- Putting the proved cells and rows together for printing: the tables with their titles and padding, the
+  lines under the day table, and each page under its numbered rule.
 - That a sound script or schedule is never refused, and a refusal's message.
 
 src/main.tests draws scripts and schedules at random, runs the whole command on them, and compares its
