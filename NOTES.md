@@ -1,15 +1,12 @@
 # Notes
 
 ## Open questions
-- **Where should a page end if `===` comes between a heading and the first words of its scene?** Ending
-  it at the break would strand the heading, against rule 2. So for now it ends above the heading, as if the
-  break were typed there.
-- **May an empty scene's heading end a page, just above `===`?** It does for now, as it does at the script's
-  end. It has nothing to be parted from, and moving it down would put it in the next act.
+None.
 
 ## Rules that must always hold
 1. A combining accent never takes up a column.
-2. A scene heading or a speaker's name is never stranded at the foot of a page.
+2. A scene heading or a speaker's name is never stranded at the foot of a page. An empty scene's heading
+   may end a page just above `===`, since it has nothing to be parted from.
 3. Every scene counts as at least one eighth.
 4. A day's total is exactly the sum of the scenes that it names. In a block, each is from its own episode.
 5. Every day that's over its allowance is flagged, and no other.
@@ -24,7 +21,8 @@
     scripts are given, and in whatever order.
 12. A page break never makes an empty page.
 13. Turning a synopsis into a page break changes no scene's number or old estimate.
-14. A script with no page break has exactly the pages and lengths that it had before `===` was one.
+14. Once it's parsed, a script with no page break has exactly the pages and lengths that it had before
+    `===` was one.
 
 ## Other rules
 **Headings**
