@@ -85,10 +85,32 @@ fn words(edit rng: Rng, alphabet: [Letter], count: Int) -> List<Letter> {
   letters
 }
 
+// Up to two brackets to follow a name, each of which may have more capitals after it.
+fn brackets(edit rng: Rng) -> List<Letter> {
+  var letters = List<Letter>()
+  for _ in 0..rng.below(3) {
+    letters += ascii(one_of(edit rng, [" (", "(", " (V.O. ("]))
+    letters += words(edit rng, small_letters, 1) + ascii(")")
+    if rng.chance(0.3) { letters += ascii(" 2 ") + words(edit rng, capitals, 1) }
+  }
+
+  letters
+}
+
+// A line that would be a name, but for one small letter outside its brackets.
+fn near_name(edit rng: Rng) -> List<Letter> {
+  small = Letter { text: one_of(edit rng, ["a", "\u{1ecd}"]) }
+  words(edit rng, capitals, 1) + brackets(edit rng) + [small] + brackets(edit rng)
+}
+
 fn typed(edit rng: Rng, kind: Kind) -> Typed {
+  if kind is :action and rng.chance(0.15) { return Typed { kind, letters: near_name(edit rng) } }
   count = some_count(edit rng, if kind is :action | :dialogue { 12 } else { 2 }, 14)
   letters = match kind {
-    :heading | :speaker => words(edit rng, capitals, count)
+    :heading => words(edit rng, capitals, count)
+    :speaker => words(edit rng, capitals, count)
+      + brackets(edit rng)
+      + ascii(if rng.chance(0.1) { " (never closed" } else { "" })
     :transition => words(edit rng, capitals, count) + ascii(" TO:")
     :parenthetical => ascii("(") + words(edit rng, small_letters, count) + ascii(")")
     :action | :dialogue => words(edit rng, small_letters, count)
