@@ -44,7 +44,9 @@ and otherwise with 0.
 - A line that starts with `EST.` and a digit, or a full stop and a digit, is doubtful: `Est. 1962, says
   the sign.` or `.45 on the table.` After a blank line or at the script's start, it's refused until `!`
   makes it action or a `#12#` at its end makes it a heading. Anywhere else, it's text.
-- A speech is a name in capitals, or after `@`, with dialogue and (parentheticals) below it.
+- A speech is a name, with dialogue and (parentheticals) below it. Unless it's after `@`, a name is in
+  capitals before its first bracket, and has no small letter outside brackets. A bracket runs from `(` to
+  the next `)`, or else to the line's end. So `ADE (cont'd)` is a name, and `ADE (30s) walks in` isn't.
 - A transition is in capitals and ends with `TO:`, or starts with `>`.
 - The rest is action, which `!` forces.
 - A title page, which starts with a key such as `Title:`, `Episode:` or `Series:`, isn't printed. Nor are
@@ -111,6 +113,8 @@ That prints the following, and exits with 1, since Monday is over:
 - Other forms of heading, such as `SCENE 4: INT. CAR`, aren't headings. They're read as text, with no
   warning.
 - Action that starts like a heading, such as `Ext. cords lie there.`, needs `!` at its paragraph's start.
+- Action whose first line looks like a name, such as `BANG!` or `ADE (30s)` with more lines under it, needs
+  `!` too.
 - A line in capitals that starts like a heading, such as `2 EXT CORDS, PLEASE`, ends a speech. `!` works
   only at a paragraph's start, and is printed anywhere else.
 - A speech must be right under its name. With a blank line between them, both are action.

@@ -12,6 +12,7 @@ HEADING = re.compile(r"(INT|EXT|I/E|INT/EXT|EXT/INT)[. ]|EST\.")
 FRONT_NUMBER = re.compile(r"([0-9]+[A-Z]*)\.?\s+(?=INT|EXT|I/E)")
 DOUBTFUL = re.compile(r"(EST\.\s*|\.)[0-9]", re.IGNORECASE)
 SCENE_NUMBER = re.compile(r"#([0-9A-Za-z.-]+)#$")
+BRACKET = re.compile(r"\([^)]*\)?")
 SECTION_OR_SYNOPSIS = re.compile(r"#+(\s|$)|=")
 PAGE_BREAK = re.compile(r"={3,}")
 TITLE_PAGE = re.compile(r"(title|episode|series|credit|authors?|source|draft date|contact):", re.IGNORECASE)
@@ -178,12 +179,17 @@ def _one_more(digits):
     return f"{head[:-1]}{int(head[-1]) + 1}{'0' * nines}".lstrip("0")
 
 
+def _is_name(line):
+    """Whether a line is in capitals before its first bracket, and has no small letter outside brackets."""
+    return line.partition("(")[0].isupper() and BRACKET.sub("", line).isupper()
+
+
 def _paragraph(lines):
     first, rest = lines[0], lines[1:]
     if first.startswith("!"):
         return Paragraph("action", [first[1:], *rest])
     if first.startswith(">") or (not rest and first.isupper() and first.endswith("TO:")):
         return Paragraph("transition", [line.removeprefix(">").lstrip() for line in lines])
-    if rest and (first.startswith("@") or first.partition("(")[0].isupper()):
+    if rest and (first.startswith("@") or _is_name(first)):
         return Paragraph("speech", rest, first.removeprefix("@"))
     return Paragraph("action", lines)
