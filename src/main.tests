@@ -1041,3 +1041,55 @@ test "a name has small letters only in brackets, or after @" with scenarios {
     expect run_command("ep.fountain --pages") == CommandResult { stdout }
   })
 }
+
+test "a heading keeps its number after a note that runs over a line" with scenarios {
+  with_tool(() => {
+    write_file(
+      "ep.fountain",
+      "INT. A\n\nRain.\n\nINT. B [[day or\nnight?]] #1A#\n\nSun.\n\nINT. C\n"
+        + "\nWind.\n".repeat(5),
+    )
+    write_file("days.csv", "day,allowance,scenes\nMon,1/8,2\n")
+    stdout = """
+      Scene  Lines  Old  New  Change  Heading
+      1          3  1/8  1/8       0  INT. A
+      1A         4  1/8  1/8       0  INT. B
+      2         12  1/8  2/8    +1/8  INT. C
+      Total     19  3/8  4/8    +1/8
+
+      Day  Allowance  Old  New  Change  Verdict          Scenes
+      Mon        1/8  1/8  2/8    +1/8  NOW OVER by 1/8  2
+
+      Days over their allowance: 1 of 1. The old estimate missed 1.
+      Scenes not scheduled: 1 1A
+
+      """
+    expect run_command("ep.fountain days.csv") == CommandResult { exit_code: 1, stdout }
+  })
+}
+
+test "the text around a comment is one line, unless the comment has a blank line" with scenarios {
+  with_tool(() => {
+    write_file(
+      "ep.fountain",
+      "INT. A\n\nRain[[too\nmuch?]] falls.\n\nADE\nI am /* very,\nvery,\nvery */wet.\n"
+        + "[[Cut\nthis?]]\nAnd cold./*\n\nINT. B\n\nSun.\n\n*/INT. C\n\nWind.\n",
+    )
+    stdout = """
+      -------------------------- page 1 --------------------------
+      INT. A
+
+      Rain falls.
+
+                            ADE
+                I am wet.
+                And cold.
+
+      INT. C
+
+      Wind.
+
+      """
+    expect run_command("ep.fountain --pages") == CommandResult { stdout }
+  })
+}
