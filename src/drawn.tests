@@ -264,3 +264,28 @@ pub fn pasted(edit rng: Rng, text: Str) -> Text {
 
   out
 }
+
+// A note or a cut on one line or several, none of them blank.
+fn comment(edit rng: Rng) -> Text {
+  var inside = one_of(edit rng, ["", "too slow?"])
+  for _ in 0..rng.below(3) {
+    inside.add(one_of(edit rng, ["\nINT. CUT", "\n  no ", "\n==="]))
+  }
+
+  inside.add(one_of(edit rng, ["", "\n", "\n "]))
+  if rng.chance(0.5) { "[[{inside}]]" } else { "/*{inside}*/" }
+}
+
+// The same line with comments anywhere in it, even inside a word. Also returns how many line breaks
+// there are before its text starts.
+pub fn commented(edit rng: Rng, line: Str) -> (Text, Int) {
+  var out = "", breaks_before: Int? = none
+  for at, char in line.char_list() {
+    while rng.chance(if at == 0 { 0.3 } else { 0.05 }) { out.add(comment(edit rng)) }
+    if breaks_before is none and not char.is_space() { breaks_before = out.count("\n") }
+    out.push_char(char)
+  }
+
+  if rng.chance(0.2) { out.add(comment(edit rng)) }
+  (out, breaks_before else panic("a blank line with a comment in it isn't blank"))
+}

@@ -312,6 +312,46 @@ test "comments change nothing, and any that's left open is refused" (seed: u64) 
   })
 }
 
+test "a comment changes nothing, wherever it is and however it's broken" (seed: u64)
+    with scenarios {
+  var rng = random.new(seed)
+  script = drawn.script_with_breaks(edit rng)
+  lines = script.fountain().lines()
+  var text = ""
+  for at, line in lines {
+    if not line.is_empty() { text.add(drawn.commented(edit rng, line).0) }
+
+    // A comment with a blank line in it parts two lines, just as a line break does.
+    is_between_lines = not line.is_empty() and not lines[at + 1].is_empty()
+    cut = drawn.one_of(edit rng, ["/*\n\n*/", "[[a\nb\n \t\u{a0}\nc]]", "/*a\n\n\nb\n*/"])
+    text.add(if is_between_lines and rng.chance(0.2) { cut } else { "\n" })
+  }
+
+  with_tool(() => {
+    expect_pages_of(script, text)
+    expect run_command("drawn") == CommandResult { stdout: model.scene_report(script) }
+  })
+}
+
+test "a refusal names the line where the text around a comment starts" (seed: u64) with scenarios {
+  var rng = random.new(seed)
+  above = drawn.commented(edit rng, "INT. A #1#").0 + "\n\n"
+  indent = drawn.one_of(edit rng, ["", " ", "\t\u{a0}"])
+  with_tool(() => {
+    for (line, message) in [
+      ("INT. B #1#", "there's already a scene 1"),
+      ("2 INT. B #3#", "this heading is numbered 2 in front"),
+      ("Est. 1962, says the sign.", "this could be action or a heading"),
+    ] {
+      (typed, breaks_before) = drawn.commented(edit rng, "{indent}{line}")
+      write_file("script", "{above}{typed}")
+      starts_on = above.count("\n") + breaks_before + 1
+      expect run_command("script").stderr
+        .starts_with("eighths: script: line {starts_on}: {message}")
+    }
+  })
+}
+
 test "sections and synopses between paragraphs change nothing" (seed: u64) with scenarios {
   var rng = random.new(seed)
   script = drawn.script(edit rng)
