@@ -23,6 +23,7 @@ None.
 13. Turning a synopsis into a page break changes no scene's number or old estimate.
 14. Once it's parsed, a script with no page break has exactly the pages and lengths that it had before
     `===` was one.
+15. Breaking a comment over more lines, none of them blank, changes no page, number or length.
 
 ## Other rules
 **Headings**

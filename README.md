@@ -52,6 +52,8 @@ and otherwise with 0.
 - A title page, which starts with a key such as `Title:`, `Episode:` or `Series:`, isn't printed. Nor are
   `[[notes]]`, `/* cuts */`, `# sections` and `= synopses`. A section needs a space or the line's end
   after its run of `#`, so `#EndSARS` is text.
+- A note or a cut may run over several lines. The text on both sides of it is then one line, as if it
+  were typed on one, and a refusal names the line where that text starts.
 
 **To start a new page,** as for an act, put `===` on a line of its own, with a blank line above it.
 - Three or more `=` will do, with nothing else on the line but comments. `==` and `=== Act two` are
@@ -117,6 +119,8 @@ That prints the following, and exits with 1, since Monday is over:
   `!` too.
 - A line in capitals that starts like a heading, such as `2 EXT CORDS, PLEASE`, ends a speech. `!` works
   only at a paragraph's start, and is printed anywhere else.
+- A comment with a blank line in it parts the text around it, as a line break does. So a heading right
+  after a long cut is kept, but a `#1A#` after one is no longer part of the heading before it.
 - A speech must be right under its name. With a blank line between them, both are action.
 - Scenes with commas between them need quotes in a schedule, as in `Mon,4,"1, 2"`. Without them, the
   second can be taken for another column, and is then on no day.

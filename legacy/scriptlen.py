@@ -86,8 +86,9 @@ def estimate_eighths(scene):
 
 
 def _printed_lines(text):
-    """Yields each line with its number, leaving out [[notes]] and /* cuts */."""
+    """Yields each line, leaving out [[notes]] and /* cuts */, with the number of the one where its text starts."""
     opener, closer, opened_on = None, None, 0
+    carried = []  # The text in front of a comment that's still open, in parts, each with its line's number.
     for number, line in enumerate(re.split(r"\r\n|\r|\n", text.removeprefix("\ufeff")), 1):
         kept, at, has_comment = [], 0, closer is not None
         while at < len(line):
@@ -106,7 +107,17 @@ def _printed_lines(text):
             else:
                 kept.append(line[at:])
                 break
-        printed = "".join(kept).replace("\t", " ").strip()
+        printed = "".join(kept)
+
+        # A line break inside a comment is left out with it, but a blank line there still parts the text.
+        if closer and line.strip():
+            if carried or printed.strip():
+                carried.append((number, printed))
+            continue
+        if carried:
+            number, printed = carried[0][0], "".join(part for _, part in carried) + printed
+            carried = []
+        printed = printed.replace("\t", " ").strip()
 
         # A line that holds only a comment isn't a blank line, so it doesn't end a speech.
         if printed or not has_comment:
