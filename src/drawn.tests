@@ -1,6 +1,7 @@
 // Draws whole scripts at random. Each is kept as the parts that it's typed from, so that a test
 // knows what should be printed without asking the parser or the galley.
 import random { Rng }
+import unicode
 
 // A letter with its accents, and the room that it takes, which is written here by hand.
 pub data Letter { text: Text, columns: Int = 1 }
@@ -237,22 +238,41 @@ pub fn Drawn.needs_blank_above(self, at: Int) -> Bool {
   first.before == "." or start is not "INT" | "EXT" | "I/E" | "EST"
 }
 
-const invisibles = "\u{feff}\u{200b}\u{200e}\u{200f}\u{202a}\u{202c}\u{2060}\u{2069}\u{ad}\u{c}\0"
-const joiners = "\u{200c}\u{200d}"
+// The runs of characters that have one of Unicode's properties.
+pub fn runs_with(property: Str) -> List<List<Char>> {
+  ends = unicode.property_ranges(property) else panic("Unicode has no such property")
+  ends.chunks(2).map(run => {
+    List.filled_by(run[1] - run[0] + 1, at => Char.of(u32(run[0] + at)) else panic("a surrogate"))
+  })
+}
 
-// The same text to the eye, with what pasting can bring along. A joiner is put only where there's
-// nothing for it to join.
+pub fn invisible_runs() -> List<List<Char>> {
+  runs_with("Default_Ignorable_Code_Point") + [['\0', '\u{c}']]
+}
+
+// The joiners, tags and variation selectors, which stay after a character that isn't ASCII.
+pub fn shaping_chars() -> Set<Char> {
+  runs = runs_with("Join_Control") + runs_with("Variation_Selector")
+  tags = runs_with("Emoji_Component").filter(run => run[0] == '\u{e0020}')
+  Set.of((runs + tags).flat_map(run => run))
+}
+
+// The text with `char` at its start, and after each of its characters.
+pub fn riddled(text: Str, char: Char) -> Text {
+  "{char}" + text.char_list().map(each => "{each}{char}").join("")
+}
+
+// The same text to the eye, with what pasting can bring along. A joiner or a variation selector is
+// put only where there's nothing for it to shape.
 pub fn pasted(edit rng: Rng, text: Str) -> Text {
+  runs = invisible_runs()
+  shaping = shaping_chars()
   var out = ""
   for char in text.chars {
     if rng.chance(0.1) {
-      unseen = if (out.bytes.last() else 0) < 128 {
-        "{invisibles}{joiners}"
-      } else {
-        "{invisibles}"
-      }
-
-      out.push_char(rng.choice(unseen.char_list()) else panic("there are some"))
+      run = runs[rng.below(runs.size)]
+      unseen = run[rng.below(run.size)]
+      if (out.bytes.last() else 0) < 128 or not shaping.has(unseen) { out.push_char(unseen) }
     }
 
     if char == '\n' {

@@ -148,3 +148,33 @@ test "=== on a title page, or above it, leaves it a title page" {
   expect script.title_page.map(line => line.text) == ["Title: Eko", "===", "Episode: 4"]
   expect script.opening.is_empty()
 }
+
+// What each line was taken for, without its text.
+fn kinds_in(text: Str) -> List<Text> {
+  script = read_script(text) catch e { return [e.message] }
+  var kinds: List<Text> = script.title_page.map(title => "title {title.line}")
+  for scene in script.scenes {
+    kinds.push("scene {scene.number} {scene.line}")
+    kinds += scene.paragraphs.map(paragraph => match paragraph {
+      :action(lines) => "action {lines.size}"
+      :speech(_, lines) => "speech {lines.size}"
+      :transition(lines) => "transition {lines.size}"
+      :page_break => "page break"
+    })
+  }
+
+  kinds
+}
+
+test "no invisible character changes what kind of line a line is" {
+  text = each(
+    "Title: Èkó\n\n2 INT. É #2#\n\nÉ (é)\né\n \né\n\n===\n\n# é\n= é\n\n.É\n/*é\n\né*/É TO:\n\n. é\n\n!É\né",
+    // Where case is ignored, these letters pass for ASCII ones, and a joiner stays after them.
+    "TİTLE: Eko\n\nınt. a\n\neſt. b\n\neﬆ. c",
+    "INT. A\n\nEſt. 1962",
+  )
+  kinds = kinds_in(text)
+  for char in drawn.invisible_runs().flat_map(run => run) {
+    expect (char, kinds_in(drawn.riddled(text, char))) == (char, kinds)
+  }
+}

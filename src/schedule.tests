@@ -40,6 +40,16 @@ test "a day can't be split over two rows whose names only look the same" {
     == "line 3: there's already a day called \"Day 1\""
 }
 
+test "no invisible character lets a day be named twice" {
+  (name, twin) = each(("Mon 1", "Mon 1"), ("Ọjọ\u{301} Ajé", "o\u{323}jo\u{301}\u{323} aje\u{301}"))
+  for char in drawn.invisible_runs().flat_map(run => run) {
+    riddled = drawn.riddled(twin, char)
+    for rows in ["{name},4,1\n{riddled},4,2", "{riddled},4,1\n{name},4,2"] {
+      expect complaint(header + rows).starts_with("line 3: there's already a day called")
+    }
+  }
+}
+
 test "cells are read as they look, whatever was pasted into them" (seed: u64) {
   var rng = random.new(seed), text = ""
   for row in [["day", "allowance", "scenes"], ["Ọjọ\u{301} 1", "4 2/8", "1 2A"]] {

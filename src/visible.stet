@@ -8,6 +8,9 @@ pub fn as_seen(text: Str) -> Text {
   // Every letter, accent and space is kept, in order.
   claim printing(chars_of(result)) == printing(chars_of(text))
 
+  // **Nothing invisible is left at a line's start, after a space, or after anything in ASCII.**
+  claim hides_nothing(chars_of(result))
+
   var seen = "", can_join = false
   spec var done: [Char] = []
   for char in text.chars {
@@ -32,6 +35,14 @@ pub fn as_seen(text: Str) -> Text {
   }
 
   seen
+}
+
+spec fn hides_nothing(chars: [Char]) -> Bool {
+  every at, char in chars {
+    if unicode.is_default_ignorable(char) {
+      at > 0 and Int(chars[at - 1]) >= 128 and not chars[at - 1].is_space()
+    }
+  }
 }
 
 spec fn printing(chars: [Char]) -> [Char] { chars.filter(char => prints(char)) }
