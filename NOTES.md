@@ -24,6 +24,7 @@ None.
 14. Once it's parsed, a script with no page break has exactly the pages and lengths that it had before
     `===` was one.
 15. Breaking a comment over more lines, none of them blank, changes no page, number or length.
+16. An invisible character never changes what kind of line a line is, or lets a day be named twice.
 
 ## Other rules
 **Headings**
@@ -44,8 +45,11 @@ None.
 - Lines break at spaces, and not at hyphens. A word that's wider than its line is cut at the margin.
 - The writer's own line breaks and runs of spaces are kept, and a tab is one space. A word processor's
   soft line break counts as a line break.
-- Control characters and invisible ones, such as a byte-order mark or a soft hyphen, are taken out before
-  anything is read or estimated. A joiner stays if it follows an emoji or any other non-ASCII character.
+- The invisible characters are those that Unicode calls default ignorable, such as a byte-order mark, a soft
+  hyphen or a Hangul filler. None counts as a letter or an accent. They and control characters are taken
+  out before anything is read or estimated.
+- A joiner or a variation selector stays if it follows an emoji or any other non-ASCII character but a
+  space. So ❤️ is printed whole, but a keycap such as 1️⃣ loses the selector after its digit.
 - A wide East Asian letter takes two columns. An emoji that's made of several characters takes the
   sum of theirs. An accent isn't printed if it has nothing to sit on, or sits on a space where a line
   breaks.
@@ -86,8 +90,8 @@ None.
   exit code.
 - A schedule is refused if it has no days, names a day twice, lists a scene twice in a day, or names
   a scene that the script lacks. Case doesn't matter in scene numbers or in the names of days and
-  columns. In a cell, any run of spaces or line breaks is one space. Other columns and empty rows are
-  ignored.
+  columns. Days' names are compared without any invisible character, even one that stays. In a cell, any
+  run of spaces or line breaks is one space. Other columns and empty rows are ignored.
 - A script is refused if it has no scenes, two with one number, or a comment that isn't closed
   before the next of its kind opens. So a cut can hold notes, but not another cut.
 

@@ -132,11 +132,13 @@ heading, a day can be added up from the wrong scenes, with no warning. NOTES.md 
 cases that could surprise you.
 
 The rules for pages and lengths hold for any input that isn't refused. Unicode's tables are trusted to
-say what's an accent, and how wide any other letter is.
+say what's an accent or invisible, and how wide any other letter is.
 
 **Lines**
-- Taking invisible characters out of a script loses no letter or accent. That they're taken out is only
-  tested.
+- Taking invisible characters out of a script loses no letter or accent. The invisible ones are those that
+  Unicode calls default ignorable, and they count as neither.
+- None is left at a line's start, after a space or after an ASCII character. Which ones stay elsewhere is
+  only tested.
 - A combining accent takes no column. Typing one never changes how many lines a text takes at a given
   width.
 - Each line, with its accents on, fits its style's width, and is within 60 columns once it's indented.
@@ -190,8 +192,8 @@ say what's an accent, and how wide any other letter is.
   - Turning a synopsis into a page break changes no scene's number or old estimate.
 - In a block: telling the scripts from the schedule, reading an episode's number from a title page or a
   schedule, and that parsing one script has no effect on the next.
-- That an invisible character doesn't hide a heading or a repeated day. This is tested for the common
-  ones, such as a byte-order mark or a zero-width space. A few others do hide them, as REVIEWS.md shows.
+- That an invisible character doesn't change what kind of line a line is, or hide a repeated day. This is
+  tested with every one of them.
 - That a word processor's soft line break ends a line.
 - Each style's width and indent, that the writer's own line breaks are kept, and that a repeated name
   gets (CONT'D) unless it has it already.

@@ -19,6 +19,10 @@ TITLE_PAGE = re.compile(r"(title|episode|series|credit|authors?|source|draft dat
 COMMENT_START = re.compile(r"/\*|\[\[")
 COMMENT_END = {"/*": "*/", "[[": "]]"}
 
+# Joiners and variation selectors can be left after any letter that isn't ASCII. A few of those, such as
+# Turkish's dotless i, match an ASCII letter where case is ignored, so such matches have to look past them.
+SHAPING = re.compile("[\u200c\u200d\U000e0020-\U000e007f\u180b-\u180d\u180f\ufe00-\ufe0f\U000e0100-\U000e01ef]")
+
 
 class ScriptError(Exception):
     def __init__(self, line, message):
@@ -54,7 +58,7 @@ def parse(text):
     paragraphs = script.opening
     last_whole = "0"  # The latest scene number that's all digits.
     for index, (numbers, lines, breaks) in enumerate(_blocks(text)):
-        if index == 0 and TITLE_PAGE.match(lines[0]):
+        if index == 0 and TITLE_PAGE.match(_unshaped(lines[0])):
             script.title_page = list(zip(numbers, lines))
             continue
         if _is_doubtful(lines[0]):
@@ -155,7 +159,7 @@ def _blocks(text):
 def _is_heading(line):
     """Whether a line that has no paragraph just above it is a heading."""
     _, rest = _split_front_number(line)
-    return bool(HEADING.match(rest.upper())) or (line[0] == "." and line[1:2].isalnum())
+    return bool(HEADING.match(_unshaped(rest).upper())) or (line[0] == "." and line[1:2].isalnum())
 
 
 def _is_heading_in_capitals(line):
@@ -165,7 +169,11 @@ def _is_heading_in_capitals(line):
 
 def _is_doubtful(line):
     """Whether a line reads as well as action as a heading, as "Est. 1962" and ".45 on the table" do."""
-    return bool(DOUBTFUL.match(line)) and not SCENE_NUMBER.search(line)
+    return bool(DOUBTFUL.match(_unshaped(line))) and not SCENE_NUMBER.search(line)
+
+
+def _unshaped(line):
+    return line if line.isascii() else SHAPING.sub("", line)
 
 
 def _split_front_number(line):

@@ -39,8 +39,8 @@ test "lines are indented by their style" {
 }
 
 test "marks that a terminal joins into an emoji don't move a transition" {
-  keycap = "1\u{fe0f}\u{20e3}"
-  expect lines_of("INT. A\n\n> {keycap}")[1].indented() == " ".repeat(59) + keycap
+  (typed, printed) = each(("1\u{fe0f}\u{20e3}", "1\u{20e3}"), ("❤\u{fe0f}", "❤\u{fe0f}"))
+  expect lines_of("INT. A\n\n> {typed}")[1].indented() == " ".repeat(59) + printed
 }
 
 test "a forced transition of two lines isn't a speech" {

@@ -4,7 +4,7 @@ import unicode
 import ./eighths
 import ./episodes { EpisodeNumber, scene_name }
 import ./problem { Problem }
-import ./visible { as_seen }
+import ./visible { as_seen, without_invisibles }
 
 // `allowance` is in eighths, and `line` is where the day is in the schedule's file.
 pub data Day { name: Text, allowance: Size, scene_numbers: List<Text>, line: Size }
@@ -41,7 +41,7 @@ fn read_days(text: Str, block: Set<EpisodeNumber>?) -> List<Day> {
     day = read_day(cells, columns, reader.line, block)
 
     // A day that's spread over two rows could be over its allowance with neither flagged.
-    if not names.add(unicode.name_key(day.name)) {
+    if not names.add(unicode.name_key(without_invisibles(day.name))) {
       fail Problem.at(day.line, "there's already a day called \"{day.name}\"")
     }
 

@@ -5,7 +5,7 @@ import ./wrapping { chars_of }
 
 // Returns the text as it looks. A word processor's soft line break becomes an ordinary one.
 pub fn as_seen(text: Str) -> Text {
-  // Every letter, accent and space is kept, in order.
+  // Every letter, accent and space is kept, in order. Nothing invisible counts as one.
   claim printing(chars_of(result)) == printing(chars_of(text))
 
   // **Nothing invisible is left at a line's start, after a space, or after anything in ASCII.**
@@ -16,6 +16,10 @@ pub fn as_seen(text: Str) -> Text {
   for char in text.chars {
     invariant chars_of(text) == done + chars_of(_rest)
     invariant printing(chars_of(seen)) == printing(done)
+    invariant hides_nothing(chars_of(seen))
+    invariant if can_join {
+      chars_of(seen).last() is some(last) and Int(last) >= 128 and not last.is_space()
+    }
 
     spec done += [char]
     prove no_break_prints
@@ -24,7 +28,7 @@ pub fn as_seen(text: Str) -> Text {
       seen.push_char('\n')
       prove chars_of(seen) == before + ['\n']
       prove not prints(char) and not prints('\n')
-    } else if not is_invisible(char) or (can_join and is_joiner(char)) {
+    } else if not is_invisible(char) or (can_join and is_shaping(char)) {
       seen.push_char(char)
       prove chars_of(seen) == before + [char]
     } else {
@@ -35,6 +39,16 @@ pub fn as_seen(text: Str) -> Text {
   }
 
   seen
+}
+
+// For comparing names, this also takes out the invisible characters that `as_seen` keeps.
+pub fn without_invisibles(text: Str) -> Text {
+  var visible = ""
+  for char in text.chars {
+    if not is_invisible(char) { visible.push_char(char) }
+  }
+
+  visible
 }
 
 spec fn hides_nothing(chars: [Char]) -> Bool {
@@ -49,6 +63,7 @@ spec fn printing(chars: [Char]) -> [Char] { chars.filter(char => prints(char)) }
 
 fn prints(char: Char) -> Bool {
   unicode.category(char) is not :control | :format | :line_separator | :paragraph_separator
+    and not unicode.is_default_ignorable(char)
 }
 
 // The build works this out from Unicode's tables.
@@ -59,12 +74,16 @@ const no_break_prints: Bool = not prints('\n')
   and not prints('\u{2029}')
 
 fn is_invisible(char: Char) -> Bool {
-  match unicode.category(char) {
-    :control => char is not '\t' | '\n' | '\r'
-    :format => unicode.is_default_ignorable(char)
-    else => false
-  }
+  unicode.is_default_ignorable(char)
+    or (unicode.category(char) is :control and char is not '\t' | '\n' | '\r')
 }
 
-// These shape an emoji, a flag or a word in a script such as Persian. They do nothing after ASCII.
+// These shape an emoji, a flag or a word in a script such as Persian. They aren't kept after ASCII,
+// where they could hide a mark such as ===. SHAPING in legacy/scriptlen.py has them too.
+fn is_shaping(char: Char) -> Bool { is_joiner(char) or is_variation_selector(char) }
+
 fn is_joiner(char: Char) -> Bool { char is '\u{200c}' | '\u{200d}' | '\u{e0020}'..='\u{e007f}' }
+
+fn is_variation_selector(char: Char) -> Bool {
+  char is '\u{180b}'..='\u{180d}' | '\u{180f}' | '\u{fe00}'..='\u{fe0f}' | '\u{e0100}'..='\u{e01ef}'
+}

@@ -2,11 +2,13 @@ import ./drawn
 
 expect as_seen("\u{feff}INT.\u{200b} A\u{2028}b\tc\r\n") == "INT. A\nb\tc\r\n"
 expect as_seen("\u{200d}a\u{200c}\u{a0}\u{200d}") == "a\u{a0}"
+expect as_seen("1\u{fe0f}\u{20e3}") == "1\u{20e3}"
 
 test "accents, and the joiners inside an emoji or a word, are kept" {
   text = each(
     "O\u{323}LA\u{301}",
-    "1\u{fe0f}\u{20e3}",
+    "❤\u{fe0f}",
+    "❤\u{fe0f}\u{200d}🔥",
     "👩\u{200d}🎤",
     "می\u{200c}روم",
     "🏴\u{e0067}\u{e0062}\u{e0077}\u{e006c}\u{e0073}\u{e007f}",
