@@ -1172,3 +1172,32 @@ test "a joiner or a variation selector doesn't let a day be named twice" with sc
     expect outcome.stderr.starts_with("eighths: days.csv: line 3: there's already a day called")
   })
 }
+
+test "a heading may have a no-break space after INT, EXT or I/E" with scenarios {
+  with_tool(() => {
+    write_file(
+      "ep.fountain",
+      "INT. A\n\nRain.\n\nINT\u{a0}B\n"
+        + "\nWind.\n".repeat(5)
+        + "\n7 EXT\u{a0}C\n\nSun.\n\ni/e\u{202f}car\n\nDust.\n",
+    )
+    write_file("days.csv", "day,allowance,scenes\nMon,1/8,2\nTue,2/8,7 8\n")
+    stdout = """
+      Scene  Lines  Old  New  Change  Heading
+      1          3  1/8  1/8       0  INT. A
+      2         12  1/8  2/8    +1/8  INT\u{a0}B
+      7          4  1/8  1/8       0  EXT\u{a0}C
+      8          4  1/8  1/8       0  i/e\u{202f}car
+      Total     23  4/8  5/8    +1/8
+
+      Day  Allowance  Old  New  Change  Verdict          Scenes
+      Mon        1/8  1/8  2/8    +1/8  NOW OVER by 1/8  2
+      Tue        2/8  2/8  2/8       0  fits             7 8
+
+      Days over their allowance: 1 of 2. The old estimate missed 1.
+      Scenes not scheduled: 1
+
+      """
+    expect run_command("ep.fountain days.csv") == CommandResult { exit_code: 1, stdout }
+  })
+}
