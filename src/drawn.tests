@@ -27,6 +27,13 @@ pub data Drawn { blocks: List<Block>, numbers: List<Text>, breaks: List<Int> = [
 pub fn spelled(letters: [Letter]) -> Text { letters.map(letter => letter.text).join("") }
 pub fn ascii(text: Str) -> List<Letter> { text.char_list().map(char => Letter { text: "{char}" }) }
 
+// Each of Unicode's spaces. The ideographic one is as wide as the letters that it goes with.
+pub fn spaces() -> List<Letter> {
+  runs_with("Zs")
+    .flat_map(run => run)
+    .map(char => Letter { text: "{char}", columns: if char == '\u{3000}' { 2 } else { 1 } })
+}
+
 // There's no t, since a line that starts with "int " is a heading.
 const small_letters: List<Letter> = ascii("abdeilnorsuy-") + [
   Letter { text: "\u{1ecd}\u{300}" },
@@ -129,11 +136,18 @@ fn typed(edit rng: Rng, kind: Kind) -> Typed {
 // neither.
 fn heading(edit rng: Rng, number: Str, is_implied: Bool) -> Typed {
   place = one_of(edit rng, places) + one_of(edit rng, [". ", " "])
+  space = rng.choice(spaces()) else panic("there are some")
   doubtful = doubtful_start(edit rng)
   others = [place.lower_ascii(), "EST. ", ".", doubtful]
   start = if rng.chance(0.6) { place } else { one_of(edit rng, others) }
   var line = typed(edit rng, :heading)
-  line.letters = ascii(start.trim_prefix(".")) + line.letters
+  opening = ascii(start.trim_prefix("."))
+  line.letters = opening.map(letter => if letter.text == " " and rng.chance(0.5) {
+    space
+  } else {
+    letter
+  }) + line.letters
+
   if start.starts_with(".") { line.before = "." }
   if is_implied and start != doubtful and rng.chance(0.7) { return line }
   if start == place and rng.chance(0.6) {

@@ -178,3 +178,14 @@ test "no invisible character changes what kind of line a line is" {
     expect (char, kinds_in(drawn.riddled(text, char))) == (char, kinds)
   }
 }
+
+test "no kind of space changes what kind of line a line is" {
+  text = each(
+    "Draft date: 4\n\nRain.\nINT A\n2 EXT B\n3. I/E C #3#\nINT/EXT D\nEXT/INT E\n\nint f\n\nINT \n",
+    "INT. A\n\nA (a) B\na\n \n === \n\n# a\n\nCUT TO: \n\n. a\n\nEST. 1 #7# ",
+    "INT. A\n\nEst. 1962",
+  )
+  for space in drawn.spaces() {
+    expect (space, kinds_in(text.replace(" ", space.text))) == (space, kinds_in(text))
+  }
+}
