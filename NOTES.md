@@ -40,8 +40,8 @@ None.
 
 **Lines**
 - A title page is left out only if its first line starts with `Title:`, `Episode:`, `Series:`, `Credit:`,
-  `Author:`, `Authors:`, `Source:`, `Draft date:` or `Contact:`, in any case. It runs to the first blank
-  line, or to a heading that needs none above it.
+  `Author:`, `Authors:`, `Source:`, `Draft date:` or `Contact:`, in any case and with any kind of space. It
+  runs to the first blank line, or to a heading that needs none above it.
 - Lines break at spaces, and not at hyphens. A word that's wider than its line is cut at the margin.
 - The writer's own line breaks and runs of spaces are kept, and a tab is one space. A word processor's
   soft line break counts as a line break.

@@ -35,7 +35,8 @@ and otherwise with 0.
 
 **A script** is UTF-8 text in a subset of Fountain, with a blank line between paragraphs.
 - A heading starts with `INT`, `EXT`, `INT/EXT`, `EXT/INT` or `I/E` and then a full stop or a space, or
-  with `EST.` or a single full stop. It may be in capitals or not.
+  with `EST.` or a single full stop. It may be in capitals or not. Any of Unicode's spaces will do, such
+  as a no-break space, and the heading is printed and estimated as it's typed.
 - End a heading with `#12A#` to number it. If it starts with `INT`, `EXT` or `I/E` in capitals, the
   number can go in front instead, as in `3. INT. CAR` or `12A EXT. ROAD`. If it has both, they have to
   be the same.

@@ -8,14 +8,14 @@ from dataclasses import dataclass, field
 
 BYTES_PER_PAGE = 1200
 
-HEADING = re.compile(r"(INT|EXT|I/E|INT/EXT|EXT/INT)[. ]|EST\.")
+HEADING = re.compile(r"(INT|EXT|I/E|INT/EXT|EXT/INT)[.\s]|EST\.")
 FRONT_NUMBER = re.compile(r"([0-9]+[A-Z]*)\.?\s+(?=INT|EXT|I/E)")
 DOUBTFUL = re.compile(r"(EST\.\s*|\.)[0-9]", re.IGNORECASE)
 SCENE_NUMBER = re.compile(r"#([0-9A-Za-z.-]+)#$")
 BRACKET = re.compile(r"\([^)]*\)?")
 SECTION_OR_SYNOPSIS = re.compile(r"#+(\s|$)|=")
 PAGE_BREAK = re.compile(r"={3,}")
-TITLE_PAGE = re.compile(r"(title|episode|series|credit|authors?|source|draft date|contact):", re.IGNORECASE)
+TITLE_PAGE = re.compile(r"(title|episode|series|credit|authors?|source|draft\sdate|contact):", re.IGNORECASE)
 COMMENT_START = re.compile(r"/\*|\[\[")
 COMMENT_END = {"/*": "*/", "[[": "]]"}
 
