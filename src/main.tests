@@ -1201,3 +1201,30 @@ test "a heading may have a no-break space after INT, EXT or I/E" with scenarios 
     expect run_command("ep.fountain days.csv") == CommandResult { exit_code: 1, stdout }
   })
 }
+
+test "a soft line break right after a lone CR makes a blank line" with scenarios {
+  with_tool(() => {
+    write_file(
+      "ep.fountain",
+      "INT. A\r\rRain.\r\u{b}.FLASHBACK\r"
+        + "\rWind.\r".repeat(5)
+        + "\rINT. C\r\rADE\rHi.\r\u{2028}BOLA\rHo.\r",
+    )
+    write_file("days.csv", "day,allowance,scenes\nMon,1/8,2\n")
+    stdout = """
+      Scene  Lines  Old  New  Change  Heading
+      1          3  1/8  1/8       0  INT. A
+      2         12  1/8  2/8    +1/8  FLASHBACK
+      3          8  1/8  1/8       0  INT. C
+      Total     23  3/8  4/8    +1/8
+
+      Day  Allowance  Old  New  Change  Verdict          Scenes
+      Mon        1/8  1/8  2/8    +1/8  NOW OVER by 1/8  2
+
+      Days over their allowance: 1 of 1. The old estimate missed 1.
+      Scenes not scheduled: 1 3
+
+      """
+    expect run_command("ep.fountain days.csv") == CommandResult { exit_code: 1, stdout }
+  })
+}
