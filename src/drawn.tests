@@ -281,6 +281,9 @@ pub fn riddled(text: Str, char: Char) -> Text {
 pub fn pasted(edit rng: Rng, text: Str) -> Text {
   runs = invisible_runs()
   shaping = shaping_chars()
+
+  // A text never has both CR and LF alone, since two of those in a row would be one CRLF.
+  line_end = one_of(edit rng, ["\n", "\r"])
   var out = ""
   for char in text.chars {
     if rng.chance(0.1) {
@@ -290,7 +293,7 @@ pub fn pasted(edit rng: Rng, text: Str) -> Text {
     }
 
     if char == '\n' {
-      out.add(["\n", "\r\n", "\u{b}", "\u{85}", "\u{2028}", "\u{2029}"][rng.below(6)])
+      out.add(one_of(edit rng, [line_end, "\r\n", "\u{b}", "\u{85}", "\u{2028}", "\u{2029}"]))
     } else {
       out.push_char(char)
     }

@@ -426,6 +426,23 @@ test "a script is measured as it looks, whatever was pasted into it" (seed: u64)
   })
 }
 
+test "a script is the same whether its lines end in LF, CRLF or CR" (seed: u64) with scenarios {
+  var rng = random.new(seed)
+  script = drawn.script_with_breaks(edit rng)
+  var text = ""
+  for line in script.fountain().lines() {
+    if not line.is_empty() { text.add(drawn.commented(edit rng, line).0) }
+    text.add(drawn.one_of(edit rng, ["\n", "\n", "\u{b}", "\u{200b}\u{2028}"]))
+  }
+
+  with_tool(() => {
+    for line_end in ["\n", "\r\n", "\r"] {
+      expect_pages_of(script, text.replace("\n", line_end))
+      expect run_command("drawn") == CommandResult { stdout: model.scene_report(script) }
+    }
+  })
+}
+
 test "a drawn script with page breaks has the model's pages and lengths" (seed: u64)
     with scenarios {
   var rng = random.new(seed)

@@ -5,8 +5,8 @@ import ./wrapping { chars_of }
 
 // Returns the text as it looks. A word processor's soft line break becomes an ordinary one.
 pub fn as_seen(text: Str) -> Text {
-  // Every letter, accent and space is kept, in order. Nothing invisible counts as one.
-  claim printing(chars_of(result)) == printing(chars_of(text))
+  // **Every letter, accent, space and line break is kept, in order.** Nothing invisible is one.
+  claim reading(chars_of(result)) == reading(chars_of(text))
 
   // **Nothing invisible is left at a line's start, after a space, or after anything in ASCII.**
   claim hides_nothing(chars_of(result))
@@ -15,7 +15,7 @@ pub fn as_seen(text: Str) -> Text {
   spec var done: [Char] = []
   for char in text.chars {
     invariant chars_of(text) == done + chars_of(_rest)
-    invariant printing(chars_of(seen)) == printing(done)
+    invariant reading(chars_of(seen)) == reading(done)
     invariant hides_nothing(chars_of(seen))
     invariant if can_join {
       chars_of(seen).last() is some(last) and Int(last) >= 128 and not last.is_space()
@@ -59,7 +59,21 @@ spec fn hides_nothing(chars: [Char]) -> Bool {
   }
 }
 
-spec fn printing(chars: [Char]) -> [Char] { chars.filter(char => prints(char)) }
+// The characters that print, with an LF for each line break of any kind. Only CRLF makes one of
+// two.
+spec fn reading(chars: [Char]) -> [Char] {
+  last = chars.last() else return []
+  before = chars[..chars.size - 1]
+  is_break = last is '\r' | '\u{b}' | '\u{85}' | '\u{2028}' | '\u{2029}'
+    or (last == '\n' and not ends_in_cr(before))
+  reading(before) + if is_break { ['\n'] } else if prints(last) { [last] } else { [] }
+}
+
+spec fn ends_in_cr(chars: [Char]) -> Bool {
+  last = chars.last() else return false
+  is_unseen = last is not '\u{b}' | '\u{85}' | '\u{2028}' | '\u{2029}' and is_invisible(last)
+  if is_unseen { ends_in_cr(chars[..chars.size - 1]) } else { last == '\r' }
+}
 
 fn prints(char: Char) -> Bool {
   unicode.category(char) is not :control | :format | :line_separator | :paragraph_separator
