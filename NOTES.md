@@ -25,6 +25,7 @@ None.
     `===` was one.
 15. Breaking a comment over more lines, none of them blank, changes no page, number or length.
 16. An invisible character never changes what kind of line a line is, or lets a day be named twice.
+17. A script has the same pages, numbers and lengths whether its lines end in LF, CRLF or CR.
 
 ## Other rules
 **Headings**
@@ -44,7 +45,7 @@ None.
   runs to the first blank line, or to a heading that needs none above it.
 - Lines break at spaces, and not at hyphens. A word that's wider than its line is cut at the margin.
 - The writer's own line breaks and runs of spaces are kept, and a tab is one space. A word processor's
-  soft line break counts as a line break.
+  soft line break is always a line break of its own, whatever is beside it.
 - The invisible characters are those that Unicode calls default ignorable, such as a byte-order mark, a soft
   hyphen or a Hangul filler. None counts as a letter or an accent. They and control characters are taken
   out before anything is read or estimated.

@@ -136,8 +136,8 @@ The rules for pages and lengths hold for any input that isn't refused. Unicode's
 say what's an accent or invisible, and how wide any other letter is.
 
 **Lines**
-- Taking invisible characters out of a script loses no letter or accent. The invisible ones are those that
-  Unicode calls default ignorable, and they count as neither.
+- Taking invisible characters out of a script loses no letter, accent or line break, even a soft one. The
+  invisible ones are those that Unicode calls default ignorable, and none counts as a letter or an accent.
 - None is left at a line's start, after a space or after an ASCII character. Which ones stay elsewhere is
   only tested.
 - A combining accent takes no column. Typing one never changes how many lines a text takes at a given
@@ -195,7 +195,8 @@ say what's an accent or invisible, and how wide any other letter is.
   schedule, and that parsing one script has no effect on the next.
 - That an invisible character doesn't change what kind of line a line is, or hide a repeated day. This is
   tested with every one of them.
-- That a word processor's soft line break ends a line.
+- That the parser ends a line at a word processor's soft line break, and that a script has the same pages,
+  numbers and lengths whether its lines end in LF, CRLF or CR.
 - Each style's width and indent, that the writer's own line breaks are kept, and that a repeated name
   gets (CONT'D) unless it has it already.
 - Which of the allowed places a page ends at, and so how full it is. That includes keeping a line of

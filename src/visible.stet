@@ -16,6 +16,7 @@ pub fn as_seen(text: Str) -> Text {
   for char in text.chars {
     invariant chars_of(text) == done + chars_of(_rest)
     invariant reading(chars_of(seen)) == reading(done)
+    invariant ends_in_cr(chars_of(seen)) == ends_in_cr(done)
     invariant hides_nothing(chars_of(seen))
     invariant if can_join {
       chars_of(seen).last() is some(last) and Int(last) >= 128 and not last.is_space()
@@ -25,9 +26,12 @@ pub fn as_seen(text: Str) -> Text {
     prove no_break_prints
     spec before = chars_of(seen)
     if char is '\u{b}' | '\u{85}' | '\u{2028}' | '\u{2029}' {
+      // CRLF is the only line break that can't pair up with one that's beside it.
+      seen.push_char('\r')
+      prove chars_of(seen) == before + ['\r']
+      prove reading(chars_of(seen)) == reading(done) and ends_in_cr(chars_of(seen))
       seen.push_char('\n')
-      prove chars_of(seen) == before + ['\n']
-      prove not prints(char) and not prints('\n')
+      prove chars_of(seen) == before + ['\r'] + ['\n']
     } else if not is_invisible(char) or (can_join and is_shaping(char)) {
       seen.push_char(char)
       prove chars_of(seen) == before + [char]

@@ -1,6 +1,6 @@
 import ./drawn
 
-expect as_seen("\u{feff}INT.\u{200b} A\u{2028}b\tc\r\n") == "INT. A\nb\tc\r\n"
+expect as_seen("\u{feff}INT.\u{200b} A\u{2028}b\tc\r\n") == "INT. A\r\nb\tc\r\n"
 expect as_seen("\u{200d}a\u{200c}\u{a0}\u{200d}") == "a\u{a0}"
 expect as_seen("1\u{fe0f}\u{20e3}") == "1\u{20e3}"
 
