@@ -14,6 +14,9 @@ files = {
     "digits": "9" * 1_000_000 + " INT. A\n\n" + "9" * 60 * 20_000,
     "word": "INT. A\n\n" + "x" * 60 * 20_000,
     "accents": "INT. A\n\na" + "\u0301" * 1_000_000,
+    "comments": "INT. A " + "[[a\nb]] " * 300_000 + "#7#\n\n" + "x/*\n*/" * 60 * 5_000,
+    "brackets": "INT. A\n\nADE " + "(" * 600_000 + ") in\nRain.",
+    "unseen": "\ufe0f\u3164INT\u00a0\u2764\ufe0f\r\vRain.\r\u034f\v" * 20_000,
     "name": "INT. A\n\nADE" + " " * 1_000_000 + "B\n" + "No.\n" * 100_000,
 }
 for name, text in files.items():
@@ -41,6 +44,13 @@ timeout 60 "$PROGRAM" word > out
 grep -q '^Total  *20002 ' out
 timeout 60 "$PROGRAM" accents > out
 grep -q '^Total  *3 ' out
+
+timeout 60 "$PROGRAM" comments > out
+grep -q '^7  *5002 .* INT. A$' out
+timeout 60 "$PROGRAM" brackets > out
+grep -q '^Total  *10005 ' out
+timeout 60 "$PROGRAM" unseen > out
+grep -q '^20000  *[34] ' out
 
 # This name heads nearly 2,000 pages, and has to be wrapped only once.
 timeout 60 "$PROGRAM" name --pages > out
