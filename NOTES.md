@@ -31,8 +31,8 @@ None.
 **Headings**
 - A heading whose `INT`, `EXT`, `I/E` or `EST.` is in capitals needs no blank line above it, so it ends a
   speech. Any other needs one.
-- A number in front is digits, any capital letters, an optional full stop and at least one space, which
-  may be a no-break space. So `3.INT. CAR` and `12a EXT. ROAD` are text.
+- A number in front is digits, any capital letters, an optional full stop and at least one space, of
+  any kind. So `3.INT. CAR` and `12a EXT. ROAD` are text.
 - A doubtful line is still refused if only sections, synopses, page breaks or comments are between it and
   the blank line above. Where it's text, it's read like any other, so in capitals right under a heading it
   can be a speaker's name.

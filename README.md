@@ -63,7 +63,7 @@ and otherwise with 0.
   toward any scene.
 - It never makes an empty page. Several in a row are one, and one at the script's start or end does nothing.
 - Between a heading and the first words of its scene, it would strand the heading. So there it ends the
-  page above the heading, which starts the next.
+  page above the heading, which starts the next. An empty scene's heading may end a page just above `===`.
 
 **A schedule** is CSV with the columns `day`, `allowance` and `scenes`, as in `Mon,4 2/8,1 2 12A`.
 
@@ -113,24 +113,48 @@ That prints the following, and exits with 1, since Monday is over:
   and takes no schedule.
 
 ## Limits
-- Other forms of heading, such as `SCENE 4: INT. CAR`, aren't headings. They're read as text, with no
-  warning.
+None of these gives a warning.
+
+**Headings**
+- Other forms of heading, such as `SCENE 4: INT. CAR`, `A2 INT. CAR` or `**INT. CAR**`, are read as text.
+- Anything after a heading's `#1A#` but a comment, even a revision star, cancels the number.
 - Action that starts like a heading, such as `Ext. cords lie there.`, needs `!` at its paragraph's start.
-- Action whose first line looks like a name, such as `BANG!` or `ADE (30s)` with more lines under it, needs
-  `!` too.
 - A line in capitals that starts like a heading, such as `2 EXT CORDS, PLEASE`, ends a speech. `!` works
   only at a paragraph's start, and is printed anywhere else.
+- A phone extension on its own line of a title page, such as `EXT. 204`, is a scene.
+
+**Paragraphs**
+- Action whose first line looks like a name, such as `BANG!` or `ADE (30s)` with more lines under it, needs
+  `!` too.
+- A name with a small letter, such as `McCOY` or `ADE and BOLA`, needs `@`, or its speech is action.
+- A speech must be right under its name. With a blank line between them, both are action, and the name can
+  end a page.
+- Any line in capitals that ends with `TO:` and stands alone, such as `INSERT PHOTO:`, is a transition.
+- An opening paragraph that starts with a key such as `Source:` or `Contact:` is dropped as a title page.
+- A form feed doesn't end a line. A character that only looks blank, such as the empty Braille cell, is text.
+
+**Comments**
 - A comment with a blank line in it parts the text around it, as a line break does. So a heading right
   after a long cut is kept, but a `#1A#` after one is no longer part of the heading before it.
-- A speech must be right under its name. With a blank line between them, both are action.
-- Scenes with commas between them need quotes in a schedule, as in `Mon,4,"1, 2"`. Without them, the
-  second can be taken for another column, and is then on no day.
+- A comment between two words leaves the spaces on both its sides, which can make a full line wrap.
+- Emphasis on both sides of a slash, as in `*yes*/*no*`, opens a cut.
+
+**Pages**
+- `===` right under a line such as `END OF ACT ONE` or `CUT TO:` is no break, and is set as its speech.
+- An act's opening lines, such as `ACT TWO` and `FADE IN:`, count toward the last scene of the act before.
+  If that scene is empty, its heading moves into the new act, above them.
+- After a page's worth of empty scenes, a page can end with a name, its parenthetical and (MORE).
+
+**Schedules**
+- Scenes with commas between them need quotes, as in `Mon,4,"1, 2"`. Without them, the second can be taken
+  for another column, even the allowance, and is then on no day.
+- A ditto mark (`"`) opens a quoted cell, so one on each of two rows swallows the second day.
 
 ## What's proved
 The proofs start from the script that the Python module returns, and from the days as they're read
 from the schedule. So a heading, a name or a `===` here is one that the module recognized. If it misses a
-heading, a day can be added up from the wrong scenes, with no warning. NOTES.md and REVIEWS.md have the
-cases that could surprise you.
+heading, a day can be added up from the wrong scenes, with no warning. NOTES.md and the limits above have
+the cases that could surprise you.
 
 The rules for pages and lengths hold for any input that isn't refused. Unicode's tables are trusted to
 say what's an accent or invisible, and how wide any other letter is.
@@ -186,11 +210,12 @@ say what's an accent or invisible, and how wide any other letter is.
 
 ## What's only tested
 - The Python parser and its estimate, and reading the files and the schedule's cells. That includes
-  which lines are headings or page breaks, and these four rules:
+  which lines are headings, names or page breaks, and these five rules:
   - A heading is treated in the same way, whichever end its number is on.
   - Putting in a scene with a lettered number changes no other scene's number.
   - The parser drops no line but a section, a synopsis, a page break, a comment or part of a title page.
   - Turning a synopsis into a page break changes no scene's number or old estimate.
+  - Breaking a comment over more lines, none of them blank, changes no page, number or length.
 - In a block: telling the scripts from the schedule, reading an episode's number from a title page or a
   schedule, and that parsing one script has no effect on the next.
 - That an invisible character doesn't change what kind of line a line is, or hide a repeated day. This is
@@ -208,7 +233,8 @@ say what's an accent or invisible, and how wide any other letter is.
 
 src/main.tests draws scripts and schedules at random, runs the whole command on them, and compares its
 pages, tables and exit code with those of a plain version, src/model.tests. Their headings take each
-form, with a number at either end or none. It also types them with title pages, comments, sections,
-synopses and invisible characters, which mustn't change the pages. Some have page breaks, and the plain
-version lays out each of their acts alone. Blocks are drawn too, with their files in any order, and each
-episode is compared with the plain version's layout of it alone.
+form, with any kind of space, and a number at either end or none. Names have brackets, and some action
+is one small letter from a name. It also types them with title pages, comments, sections, synopses,
+invisible characters and each kind of line break, which mustn't change the pages. Some have page breaks,
+and the plain version lays out each of their acts alone. Blocks are drawn too, with their files in any
+order, and each episode is compared with the plain version's layout of it alone.

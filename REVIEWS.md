@@ -1,4 +1,6 @@
 # Reviews
+The six bugs in the two reviews of 9 January 2027 are fixed. The owner has settled both questions about `===`
+as the program had them, and kept the other points, which README.md gives as limits.
 
 ## 9 January 2027, at 5bcb264
 **Tried,** all through the built program:
