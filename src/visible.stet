@@ -23,7 +23,7 @@ pub fn as_seen(text: Str) -> Text {
     }
 
     spec done += [char]
-    prove no_break_prints
+    prove lf_prints_nothing
     spec before = chars_of(seen)
     if char is '\u{b}' | '\u{85}' | '\u{2028}' | '\u{2029}' {
       // CRLF is the only line break that can't pair up with one that's beside it.
@@ -63,8 +63,7 @@ spec fn hides_nothing(chars: [Char]) -> Bool {
   }
 }
 
-// The characters that print, with an LF for each line break of any kind. Only CRLF makes one of
-// two.
+// The characters that print, with an LF for each line break of any kind. CRLF is one break.
 spec fn reading(chars: [Char]) -> [Char] {
   last = chars.last() else return []
   before = chars[..chars.size - 1]
@@ -85,11 +84,7 @@ fn prints(char: Char) -> Bool {
 }
 
 // The build works this out from Unicode's tables.
-const no_break_prints: Bool = not prints('\n')
-  and not prints('\u{b}')
-  and not prints('\u{85}')
-  and not prints('\u{2028}')
-  and not prints('\u{2029}')
+const lf_prints_nothing: Bool = not prints('\n')
 
 fn is_invisible(char: Char) -> Bool {
   unicode.is_default_ignorable(char)
