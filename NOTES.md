@@ -1,8 +1,5 @@
 # Notes
 
-## Open questions
-None.
-
 ## Rules that must always hold
 1. A combining accent never takes up a column.
 2. A scene heading or a speaker's name is never stranded at the foot of a page. An empty scene's heading
@@ -10,22 +7,19 @@ None.
 3. Every scene counts as at least one eighth.
 4. A day's total is exactly the sum of the scenes that it names. In a block, each is from its own episode.
 5. Every day that's over its allowance is flagged, and no other.
-6. Nothing that we wrote is lost or repeated in the layout, and nothing runs off the page.
-7. A heading is measured, numbered and kept off the foot of a page in the same way, whichever end its
+6. Nothing that the writer typed is lost, repeated or run off the page. The only lines that are left out
+   are sections, synopses, page breaks, comments and the title page.
+7. A page break never makes an empty page.
+8. A heading is measured, numbered and kept off the foot of a page in the same way, whichever end its
    number is on.
-8. Putting in a scene with a lettered number never changes another scene's number.
-9. A line that's neither a section, a synopsis, a page break, a comment nor part of a title page is never
-   dropped.
-10. The old estimate's formula, in legacy/scriptlen.py, stays as the room wrote it. Its parser may be mended.
-11. In a block, an episode has exactly the pages and scene lengths that it has alone, whichever other
+9. Putting in a scene with a lettered number never changes another scene's number.
+10. Turning a synopsis into a page break changes no scene's number or old estimate.
+11. A script has the same pages, numbers and lengths whether its lines end in LF, CRLF or CR, and however
+    many lines a comment runs over, so long as none of them is blank.
+12. An invisible character never changes what kind of line a line is, or lets a day be named twice.
+13. In a block, an episode has exactly the pages and scene lengths that it has alone, whichever other
     scripts are given, and in whatever order.
-12. A page break never makes an empty page.
-13. Turning a synopsis into a page break changes no scene's number or old estimate.
-14. Once it's parsed, a script with no page break has exactly the pages and lengths that it had before
-    `===` was one.
-15. Breaking a comment over more lines, none of them blank, changes no page, number or length.
-16. An invisible character never changes what kind of line a line is, or lets a day be named twice.
-17. A script has the same pages, numbers and lengths whether its lines end in LF, CRLF or CR.
+14. The old estimate uses the room's own formula, in legacy/scriptlen.py. Only the parser there may be changed.
 
 ## Other rules
 **Headings**
@@ -43,58 +37,48 @@ None.
 - A title page is left out only if its first line starts with `Title:`, `Episode:`, `Series:`, `Credit:`,
   `Author:`, `Authors:`, `Source:`, `Draft date:` or `Contact:`, in any case and with any kind of space. It
   runs to the first blank line, or to a heading that needs none above it.
-- Lines break at spaces, and not at hyphens. A word that's wider than its line is cut at the margin.
+- Lines wrap at spaces, and not at hyphens.
 - The writer's own line breaks and runs of spaces are kept, and a tab is one space. A word processor's
   soft line break is always a line break of its own, whatever is beside it.
-- The invisible characters are those that Unicode calls default ignorable, such as a byte-order mark, a soft
-  hyphen or a Hangul filler. None counts as a letter or an accent. They and control characters are taken
-  out before anything is read or estimated.
+- Invisible characters and control characters are taken out before anything is read or estimated.
 - A joiner or a variation selector stays if it follows an emoji or any other non-ASCII character but a
   space. So ❤️ is printed whole, but a keycap such as 1️⃣ loses the selector after its digit.
 - A wide East Asian letter takes two columns. An emoji that's made of several characters takes the
   sum of theirs. An accent isn't printed if it has nothing to sit on, or sits on a space where a line
-  breaks.
+  wraps.
 - A line of a speech is a parenthetical only if it starts with `(`, and its first `)` is its very last
   character.
 - Names wrap at 38 columns, and headings and transitions at 60.
 - Fountain's emphasis, centering and dual dialogue aren't applied. Their marks count as text, except
   that a paragraph's leading `>` makes all its lines a transition.
-- A line of three or more `=` and nothing else, apart from comments and the spaces at its ends, is a page
-  break. Any other line that starts with `=` is a synopsis. A section, a synopsis or a page break counts
-  as one if it comes after a blank line or a heading. Inside a paragraph, it's text.
+- A section, a synopsis or a page break counts as one after a blank line or a heading. Inside a paragraph,
+  a section or a synopsis is text.
+- A script is refused if it has no scenes, or a comment that isn't closed before the next of its kind
+  opens. So a cut can hold notes, but not another cut.
 
-**Page breaks**
-- One blank line separates paragraphs, except at the top of a page.
-- A page ends at `===`, and whatever is printed next starts the next page, even a transition. Several with
-  nothing printed between them are one. One does nothing if nothing is printed before it or after it, or if
-  the page ends there anyway. A paragraph with nothing to print, such as a lone `!`, counts as nothing.
-- A `===` between a heading and the first words of its scene acts as if it were above that heading.
-- A speech that runs over a page ends with (MORE), and resumes under its name with (CONT'D).
+**Where a page ends**
+- A page break adds no page if the page ends there anyway. A paragraph with nothing to print, such as a
+  lone `!`, gets no page from the page breaks around it.
 - A split speech or paragraph keeps two lines on each side, a parenthetical keeps the line after it,
-  and a transition doesn't start a page. These give way only if a page has no other place to end.
-- An empty scene's heading is moved down to the next page too, unless it ends the script, a `===` ends
-  its page, or its page is all headings and names, as in an outline. So is a name whose speech has nothing
-  to print. After a page's worth of empty scenes, a page can end with just a name, its parenthetical and
-  (MORE).
+  and a transition doesn't start a page. These give way only if a page has no other place to end, or at a
+  page break.
 - A script is refused if a heading or a name is so long that nothing can follow it on its page.
 
 **Lengths**
-- A scene's lines include the blank above its heading, and any (MORE) and (CONT'D). So a scene that
-  moves on the page can gain or lose a few lines.
-- Unused space at the foot of a page, a `===`, and text before the first heading count toward no scene.
+- A scene that moves on the page can gain or lose a few lines: the blank above its heading, and any (MORE)
+  and (CONT'D).
+- Unused space at the foot of a page, and text before the first heading, count toward no scene.
 - The Total row adds up the rounded scenes, so it can differ from the number of pages.
 
 **Days**
-- A day that equals its allowance fits. NOW OVER means that it fitted by the old estimate, and STILL
-  OVER that it didn't. "now fits" means that only the old estimate was over.
+- NOW OVER means that a day fitted by the old estimate, and STILL OVER that it didn't.
+  "now fits" means that only the old estimate was over.
 - A scene on several days counts in full on each. Scenes on no day are listed, and don't change the
   exit code.
-- A schedule is refused if it has no days, names a day twice, lists a scene twice in a day, or names
-  a scene that the script lacks. Case doesn't matter in scene numbers or in the names of days and
-  columns. Days' names are compared without any invisible character, even one that stays. In a cell, any
-  run of spaces or line breaks is one space. Other columns and empty rows are ignored.
-- A script is refused if it has no scenes, two with one number, or a comment that isn't closed
-  before the next of its kind opens. So a cut can hold notes, but not another cut.
+- A schedule is refused if it has no days, names a day twice, or names a scene that the script lacks.
+- Case doesn't matter in scene numbers or in the names of days and columns. Days' names are compared
+  without any invisible character, even one that stays.
+- In a cell, any run of spaces or line breaks is one space. Other columns and empty rows are ignored.
 
 **Blocks**
 - A title page's lines are read as any others are, without their comments or the spaces at their ends. So
