@@ -1245,3 +1245,171 @@ test "a soft line break right after a lone CR makes a blank line" with scenarios
     expect run_command("ep.fountain days.csv") == CommandResult { exit_code: 1, stdout }
   })
 }
+
+test "a speech that runs over a page resumes under its name, at a parenthetical" with scenarios {
+  with_tool(() => {
+    write_file("ep.fountain", long_wait())
+    stdout =
+      "-------------------------- page 1 --------------------------\n{bank_queue(47)}\n" + """
+                              BỌ́LÁ (V.O.)
+                  One.
+                  Two.
+                  Three.
+                              (MORE)
+
+        -------------------------- page 2 --------------------------
+                              BỌ́LÁ (V.O.) (CONT'D)
+                        (sighs)
+                  Four.
+                  Five.
+
+                                                             CUT TO:
+
+        """
+    expect run_command("ep.fountain --pages") == CommandResult { stdout }
+  })
+}
+
+// One scene, whose speech runs over the first page.
+fn long_wait() -> Text {
+  "{bank_queue(47)}\nBỌ́LÁ (V.O.)\nOne.\nTwo.\nThree.\n(sighs)\nFour.\nFive.\n\nCUT TO:\n"
+}
+
+test "a heading and a name go to the next page with their first words" with scenarios {
+  with_tool(() => {
+    write_file("ep.fountain", "{bank_queue(50)}\nEXT. ROAD - DAY\n\nADÉ\n(low)\nWait for me.\n")
+    stdout =
+      "-------------------------- page 1 --------------------------\n{bank_queue(50)}\n" + """
+        -------------------------- page 2 --------------------------
+        EXT. ROAD - DAY
+
+                              ADÉ
+                        (low)
+                  Wait for me.
+
+        """
+    expect run_command("ep.fountain --pages") == CommandResult { stdout }
+  })
+}
+
+test "lines wrap by their columns, however their tone marks are typed" with scenarios {
+  composed = "\u{1ecc}\u{300}\u{1e63}\u{1ecd}\u{301}"
+  decomposed = "O\u{323}\u{300}s\u{323}o\u{323}\u{301}"
+  with_tool(() => {
+    write_file(
+      "ep.fountain",
+      "INT. SHOP - DAY\n\n{"x".repeat(61)} and a well-known  sign.\n\n"
+        + "ADÉ\n(turning to the long queue outside)\n"
+        + "{composed}{" {composed}".repeat(9)}\n{decomposed}{" {decomposed}".repeat(9)}\n"
+        + "{"日".repeat(18)}\n",
+    )
+    stdout = """
+      -------------------------- page 1 --------------------------
+      INT. SHOP - DAY
+
+      {"x".repeat(60)}
+      x and a well-known  sign.
+
+                            ADÉ
+                      (turning to the long
+                      queue outside)
+                {composed}{" {composed}".repeat(8)}
+                {composed}
+                {decomposed}{" {decomposed}".repeat(8)}
+                {decomposed}
+                {"日".repeat(17)}
+                日
+
+      """
+    expect run_command("ep.fountain --pages") == CommandResult { stdout }
+  })
+}
+
+test "a spreadsheet's schedule is judged, with its shared scenes and its empty day" with scenarios {
+  with_tool(() => {
+    write_file(
+      "ep.fountain",
+      "{long_wait()}\nEXT. Ọ̀YỌ́ ROAD - NIGHT #1A#\n\n{"Ọ̀ṣọ́ ".repeat(45)}\n\nINT. CAR - NIGHT\n",
+    )
+    write_file(
+      "days.csv",
+      "\u{feff}Scenes,Notes, Day ,ALLOWANCE\r\n\"1, 1a\",rain,Mon,1\r\n,,,\r\n"
+        + "1A;2,,Tue,2/8\r\n,,Travel,0\r\n1,,Wed,9/8\r\n",
+    )
+    stdout = """
+      Scene  Lines    Old    New  Change  Heading
+      1         61    6/8  1 1/8    +3/8  INT. BANK - DAY
+      1A         6    4/8    1/8    -3/8  EXT. Ọ̀YỌ́ ROAD - NIGHT
+      2          2    1/8    1/8       0  INT. CAR - NIGHT
+      Total     69  1 3/8  1 3/8       0
+
+      Day     Allowance    Old    New  Change  Verdict            Scenes
+      Mon             1  1 2/8  1 2/8       0  STILL OVER by 2/8  1 1A
+      Tue           2/8    5/8    2/8    -3/8  now fits           1A 2
+      Travel          0      0      0       0  fits
+      Wed         1 1/8    6/8  1 1/8    +3/8  fits               1
+
+      Days over their allowance: 1 of 4. The old estimate missed 0.
+
+      """
+    expect run_command("ep.fountain days.csv") == CommandResult { exit_code: 1, stdout }
+  })
+}
+
+test "a page break under a heading ends the page above it, unless the scene is empty"
+    with scenarios {
+  with_tool(() => {
+    write_file(
+      "ep.fountain",
+      "INT. SHOP - DAY\n\nRain.\n\nINT. BUKA - DAY\n===\nAdé eats.\n\n"
+        + "EXT. YARD - DAY\n\n===\n\nEXT. ROAD - DAY\n\nAdé runs.\n",
+    )
+    stdout = """
+      -------------------------- page 1 --------------------------
+      INT. SHOP - DAY
+
+      Rain.
+
+      -------------------------- page 2 --------------------------
+      INT. BUKA - DAY
+
+      Adé eats.
+
+      EXT. YARD - DAY
+
+      -------------------------- page 3 --------------------------
+      EXT. ROAD - DAY
+
+      Adé runs.
+
+      """
+    expect run_command("ep.fountain --pages") == CommandResult { stdout }
+  })
+}
+
+test "a note that's still open when the next one opens is refused" with scenarios {
+  with_tool(() => {
+    write_file("ep.fountain", "INT. A\n\nRain. [[fix this\n\nINT. B\n\nFog. [[too slow?]]\n")
+    expect run_command("ep.fountain") == refusal(
+      "ep.fountain: line 3: a comment isn't closed with ]] before the next one opens, on line 7"
+    )
+  })
+}
+
+test "a day can't list a scene twice, even in another case" with scenarios {
+  with_tool(() => {
+    write_file("ep.fountain", "INT. A #1A#\n\nRain.\n")
+    write_file("days.csv", "day,allowance,scenes\nMon,1,1a 1A\n")
+    expect run_command("ep.fountain days.csv")
+      == refusal("days.csv: line 2: scene 1A is listed twice")
+  })
+}
+
+test "a refusal names a block's scene as the report would" with scenarios {
+  with_tool(() => {
+    write_file("ep4.fountain", "Episode: 4\n\nINT. A\n\nRain.\n")
+    write_file("days.csv", "day,allowance,scenes\nMon,1,4:1 05:1\n")
+    expect run_command("--block ep4.fountain days.csv")
+      == refusal("days.csv: line 2: scene 5:1 is in episode 5, which wasn't given")
+  })
+}
