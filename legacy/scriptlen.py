@@ -91,43 +91,67 @@ def estimate_eighths(scene):
 
 def _printed_lines(text):
     """Yields each line, leaving out [[notes]] and /* cuts */, with the number of the one where its text starts."""
-    opener, closer, opened_on = None, None, 0
-    carried = []  # The text in front of a comment that's still open, in parts, each with its line's number.
-    for number, line in enumerate(re.split(r"\r\n|\r|\n", text.removeprefix("\ufeff")), 1):
-        kept, at, has_comment = [], 0, closer is not None
-        while at < len(line):
-            if closer:
-                end = line.find(closer, at)
-                if opener in line[at : end if end >= 0 else None]:
-                    problem = f"a comment isn't closed with {closer} before the next one opens"
-                    raise ScriptError(opened_on, f"{problem}, on line {number}")
-                if end < 0:
-                    break
-                at, closer = end + len(closer), None
-            elif start := COMMENT_START.search(line, at):
-                kept.append(line[at : start.start()])
-                at, opener, closer = start.end(), start.group(), COMMENT_END[start.group()]
-                opened_on, has_comment = number, True
-            else:
-                kept.append(line[at:])
-                break
-        printed = "".join(kept)
+    comments = _CommentCutter()
+    parts, starts_on = [], 0  # The text so far of a line that has comments in it.
+    for number, line in enumerate(_typed_lines(text), 1):
+        if not comments.opener and not COMMENT_START.search(line):
+            yield number, line.strip()
+            continue
+
+        # A line that holds only a comment isn't a blank line, so it yields nothing, and doesn't end a speech.
+        kept = comments.cut(line, number)
+        if not parts:
+            if not kept.strip():
+                continue
+            starts_on = number
+        parts.append(kept)
 
         # A line break inside a comment is left out with it, but a blank line there still parts the text.
-        if closer and line.strip():
-            if carried or printed.strip():
-                carried.append((number, printed))
-            continue
-        if carried:
-            number, printed = carried[0][0], "".join(part for _, part in carried) + printed
-            carried = []
-        printed = printed.replace("\t", " ").strip()
+        if not comments.opener or not line.strip():
+            yield starts_on, "".join(parts).strip()
+            parts = []
+    comments.refuse_if_open()
 
-        # A line that holds only a comment isn't a blank line, so it doesn't end a speech.
-        if printed or not has_comment:
-            yield number, printed
-    if closer:
-        raise ScriptError(opened_on, f"a comment is never closed with {closer}")
+
+def _typed_lines(text):
+    """Splits a script at LF, CRLF or CR. A tab is one space."""
+    return text.removeprefix("\ufeff").replace("\t", " ").replace("\r\n", "\n").replace("\r", "\n").split("\n")
+
+
+class _CommentCutter:
+    """Takes the comments out of a script's lines, in turn. One may stay open from a line to the next."""
+
+    def __init__(self):
+        self.opener = None  # What opened the comment that's still open, if one is.
+        self.opened_on = 0
+
+    def cut(self, line, number):
+        """Returns the line's text outside comments."""
+        if self.opener and self.opener not in line and COMMENT_END[self.opener] not in line:
+            return ""
+        kept = []
+        at = self._skip_comment(line, number, 0) if self.opener else 0
+        while at < len(line) and (start := COMMENT_START.search(line, at)):
+            kept.append(line[at : start.start()])
+            self.opener, self.opened_on = start.group(), number
+            at = self._skip_comment(line, number, start.end())
+        return "".join(kept) + line[at:]
+
+    def _skip_comment(self, line, number, at):
+        """Returns where the comment that's open at line[at] closes, or the line's end if it stays open."""
+        closer = COMMENT_END[self.opener]
+        end = line.find(closer, at)
+        if self.opener in line[at : end if end >= 0 else None]:
+            problem = f"a comment isn't closed with {closer} before the next one opens"
+            raise ScriptError(self.opened_on, f"{problem}, on line {number}")
+        if end < 0:
+            return len(line)
+        self.opener = None
+        return end + len(closer)
+
+    def refuse_if_open(self):
+        if self.opener:
+            raise ScriptError(self.opened_on, f"a comment is never closed with {COMMENT_END[self.opener]}")
 
 
 def _blocks(text):
