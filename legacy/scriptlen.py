@@ -57,24 +57,25 @@ def parse(text):
     script = Script()
     paragraphs = script.opening
     last_whole = "0"  # The latest scene number that's all digits.
-    for index, (numbers, lines, breaks) in enumerate(_blocks(text)):
+    for index, run in enumerate(_runs(text)):
+        lines = run.lines
         if index == 0 and TITLE_PAGE.match(_unshaped(lines[0])):
-            script.title_page = list(zip(numbers, lines))
+            script.title_page = list(zip(run.numbers, lines))
             continue
         if _is_doubtful(lines[0]):
             advice = "! at its start makes it action, and a number at its end, such as #12#, makes it a heading"
-            raise ScriptError(numbers[0], f"this could be action or a heading: {advice}")
-        if 0 in breaks:
+            raise ScriptError(run.numbers[0], f"this could be action or a heading: {advice}")
+        if run.has_page_break_above:
             paragraphs.append(Paragraph("page_break", []))
-        if _is_heading(lines[0]):
-            scene = _scene(lines[0], numbers[0], last_whole)
+        if run.has_heading:
+            scene = _scene(lines[0], run.numbers[0], last_whole)
             if scene.number.isdigit():
                 last_whole = scene.number
             script.scenes.append(scene)
             paragraphs = scene.paragraphs
             lines = lines[1:]
-            if 1 in breaks:
-                paragraphs.append(Paragraph("page_break", []))
+        if run.has_page_break_under_heading:
+            paragraphs.append(Paragraph("page_break", []))
         if lines:
             paragraphs.append(_paragraph(lines))
     return script
@@ -154,30 +155,45 @@ class _CommentCutter:
             raise ScriptError(self.opened_on, f"a comment is never closed with {COMMENT_END[self.opener]}")
 
 
-def _blocks(text):
-    """Yields each run of lines, with their numbers. A heading in capitals starts a new one.
-
-    With each come its page breaks, as how many of its lines are above them. That's 0, or 1 under a heading.
-    """
-    numbers, lines, breaks = [], [], []
+def _runs(text):
+    """Yields each run of lines. A blank line ends one, and a heading in capitals starts a new one."""
+    run = _Run()
     for number, line in _printed_lines(text):
-        if lines and (not line or _is_heading_in_capitals(line)):
-            yield numbers, lines, breaks
-            numbers, lines, breaks = [], [], []
-        if not line:
-            continue
+        if run.lines and (not line or _is_heading_in_capitals(line)):
+            yield run
+            run = _Run()
+        if line:
+            run.add(number, line)
+    if run.lines:
+        yield run
 
+
+class _Run:
+    """Lines that are typed together: a title page, a paragraph, or a heading and any paragraph right under it."""
+
+    def __init__(self):
+        self.lines = []
+        self.numbers = []  # Each line's number in the file.
+        self.has_heading = False
+        self.has_page_break_above = False
+        self.has_page_break_under_heading = False
+
+    def add(self, number, line):
         # Sections (#), synopses (=) and page breaks (===) aren't printed. Inside a paragraph, they're text.
-        if SECTION_OR_SYNOPSIS.match(line):
-            is_inside_paragraph = len(lines) > 1 or (lines and not _is_heading(lines[0]))
-            if not is_inside_paragraph:
-                if PAGE_BREAK.fullmatch(line):
-                    breaks.append(len(lines))
-                continue
-        numbers.append(number)
-        lines.append(line)
-    if lines:
-        yield numbers, lines, breaks
+        if not SECTION_OR_SYNOPSIS.match(line) or self._has_text():
+            if not self.lines:
+                self.has_heading = _is_heading(line)
+            self.lines.append(line)
+            self.numbers.append(number)
+        elif PAGE_BREAK.fullmatch(line):
+            if self.lines:
+                self.has_page_break_under_heading = True
+            else:
+                self.has_page_break_above = True
+
+    def _has_text(self):
+        """Whether it has any line but a heading."""
+        return len(self.lines) > (1 if self.has_heading else 0)
 
 
 def _is_heading(line):
