@@ -19,8 +19,7 @@ TITLE_PAGE = re.compile(r"(title|episode|series|credit|authors?|source|draft\sda
 COMMENT_START = re.compile(r"/\*|\[\[")
 COMMENT_END = {"/*": "*/", "[[": "]]"}
 
-# Joiners and variation selectors can be left after any letter that isn't ASCII. A few of those, such as
-# Turkish's dotless i, match an ASCII letter where case is ignored, so such matches have to look past them.
+# The joiners, tags and variation selectors, which src/visible.stet leaves after a letter that isn't ASCII.
 SHAPING = re.compile("[\u200c\u200d\U000e0020-\U000e007f\u180b-\u180d\u180f\ufe00-\ufe0f\U000e0100-\U000e01ef]")
 
 
@@ -59,15 +58,15 @@ def parse(text):
     last_whole = "0"  # The latest scene number that's all digits.
     for index, run in enumerate(_runs(text)):
         lines = run.lines
-        if index == 0 and TITLE_PAGE.match(_unshaped(lines[0])):
+        if index == 0 and run.start == "title_key":
             script.title_page = list(zip(run.numbers, lines))
             continue
-        if _is_doubtful(lines[0]):
+        if run.start == "doubtful":
             advice = "! at its start makes it action, and a number at its end, such as #12#, makes it a heading"
             raise ScriptError(run.numbers[0], f"this could be action or a heading: {advice}")
         if run.has_page_break_above:
             paragraphs.append(Paragraph("page_break", []))
-        if run.has_heading:
+        if run.start == "heading":
             scene = _scene(lines[0], run.numbers[0], last_whole)
             if scene.number.isdigit():
                 last_whole = scene.number
@@ -174,7 +173,7 @@ class _Run:
     def __init__(self):
         self.lines = []
         self.numbers = []  # Each line's number in the file.
-        self.has_heading = False
+        self.start = None  # What kind of line the first is.
         self.has_page_break_above = False
         self.has_page_break_under_heading = False
 
@@ -182,7 +181,7 @@ class _Run:
         # Sections (#), synopses (=) and page breaks (===) aren't printed. Inside a paragraph, they're text.
         if not SECTION_OR_SYNOPSIS.match(line) or self._has_text():
             if not self.lines:
-                self.has_heading = _is_heading(line)
+                self.start = _line_kind(line)
             self.lines.append(line)
             self.numbers.append(number)
         elif PAGE_BREAK.fullmatch(line):
@@ -193,27 +192,33 @@ class _Run:
 
     def _has_text(self):
         """Whether it has any line but a heading."""
-        return len(self.lines) > (1 if self.has_heading else 0)
+        return len(self.lines) > (1 if self.start == "heading" else 0)
 
 
-def _is_heading(line):
-    """Whether a line that has no paragraph just above it is a heading."""
+def _line_kind(line):
+    """What a line is if no paragraph is just above it: "title_key", "doubtful", "heading" or "text".
+
+    A doubtful line reads as well as action as a heading, as "Est. 1962" and ".45 on the table" do.
+    """
     _, rest = _split_front_number(line)
-    return bool(HEADING.match(_unshaped(rest).upper())) or (line[0] == "." and line[1:2].isalnum())
+
+    # Every match that ignores case belongs here, and is made on `plain`. Such a match takes a few letters, such
+    # as Turkish's dotless i, for ASCII ones, and so has to look past any joiner after them. No other match does.
+    plain = rest if rest.isascii() else SHAPING.sub("", rest)
+    if TITLE_PAGE.match(plain):
+        return "title_key"
+    if DOUBTFUL.match(plain) and not SCENE_NUMBER.search(line):
+        return "doubtful"
+    if HEADING.match(plain.upper()) or (line[0] == "." and line[1:2].isalnum()):
+        return "heading"
+    return "text"
 
 
 def _is_heading_in_capitals(line):
     _, rest = _split_front_number(line)
-    return bool(HEADING.match(rest)) and not _is_doubtful(line)
-
-
-def _is_doubtful(line):
-    """Whether a line reads as well as action as a heading, as "Est. 1962" and ".45 on the table" do."""
-    return bool(DOUBTFUL.match(_unshaped(line))) and not SCENE_NUMBER.search(line)
-
-
-def _unshaped(line):
-    return line if line.isascii() else SHAPING.sub("", line)
+    if rest.startswith("EST."):  # This one can be doubtful.
+        return _line_kind(line) == "heading"
+    return bool(HEADING.match(rest))
 
 
 def _split_front_number(line):
