@@ -19,10 +19,11 @@ pub data Typed {
 }
 
 // A heading, a speech, a transition or a paragraph of action.
-pub data Block { scene: Int?, lines: List<Typed> }
+pub data Element { scene: Int?, lines: List<Typed> }
 
-// `breaks` has the block that's below each page break, or the number of blocks for one at the end.
-pub data Drawn { blocks: List<Block>, numbers: List<Text>, breaks: List<Int> = [] }
+// `breaks` has the element that's below each page break, or the number of elements for one at the
+// end.
+pub data Drawn { elements: List<Element>, numbers: List<Text>, breaks: List<Int> = [] }
 
 pub fn spelled(letters: [Letter]) -> Text { letters.map(letter => letter.text).join("") }
 pub fn ascii(text: Str) -> List<Letter> { text.char_list().map(char => Letter { text: "{char}" }) }
@@ -184,9 +185,9 @@ fn paragraph(edit rng: Rng) -> List<Typed> {
 
 // A few pages, in which some scenes are only a heading and some speeches are taller than a page.
 pub fn script(edit rng: Rng) -> Drawn {
-  var blocks = List<Block>(), numbers = List<Text>()
+  var elements = List<Element>(), numbers = List<Text>()
   for _ in 0..rng.below(3) {
-    blocks.push(Block { scene: none, lines: paragraph(edit rng) })
+    elements.push(Element { scene: none, lines: paragraph(edit rng) })
   }
 
   // The numbers count on from the last that's all digits, or jump up or down to a fresh run.
@@ -204,23 +205,23 @@ pub fn script(edit rng: Rng) -> Drawn {
       next += 1
     }
 
-    blocks.push(Block { scene, lines: [heading(edit rng, number, is_implied)] })
+    elements.push(Element { scene, lines: [heading(edit rng, number, is_implied)] })
     numbers.push(number)
-    for _ in 0..rng.below(7) { blocks.push(Block { scene, lines: paragraph(edit rng) }) }
+    for _ in 0..rng.below(7) { elements.push(Element { scene, lines: paragraph(edit rng) }) }
   }
 
-  Drawn { blocks, numbers }
+  Drawn { elements, numbers }
 }
 
 // The same, with a few page breaks or many. Each is as likely under a heading as anywhere else.
 pub fn script_with_breaks(edit rng: Rng) -> Drawn {
   var drawn = script(edit rng)
-  for _ in 0..some_count(edit rng, 6, 60) { drawn.breaks.push(rng.below(drawn.blocks.size + 1)) }
+  for _ in 0..some_count(edit rng, 6, 60) { drawn.breaks.push(rng.below(drawn.elements.size + 1)) }
   drawn
 }
 
-// The block's lines in the script's file. A transition is forced if it has several.
-pub fn Block.fountain(self) -> Text {
+// The element's lines in the script's file. A transition is forced if it has several.
+pub fn Element.fountain(self) -> Text {
   var text = ""
   for line in @lines {
     if line.kind is :transition and @lines.size > 1 { text.add("> ") }
@@ -232,21 +233,21 @@ pub fn Block.fountain(self) -> Text {
 
 pub fn Drawn.fountain(self) -> Text {
   var text = ""
-  for at in 0..=@blocks.size {
+  for at in 0..=@elements.size {
     text.add("===\n\n".repeat(@breaks.count(below => below == at)))
-    if @blocks.get(at) is some(block) { text.add(block.fountain() + "\n") }
+    if @elements.get(at) is some(element) { text.add(element.fountain() + "\n") }
   }
 
   text
 }
 
 pub fn Drawn.follows_heading(self, at: Int) -> Bool {
-  at > 0 and @blocks[at - 1].lines[0].kind is :heading
+  at > 0 and @elements[at - 1].lines[0].kind is :heading
 }
 
 // A heading in capitals needs no blank line above it, and nor does a paragraph under any heading.
 pub fn Drawn.needs_blank_above(self, at: Int) -> Bool {
-  first = @blocks[at].lines[0]
+  first = @elements[at].lines[0]
   if first.kind is not :heading { return not @follows_heading(at) }
   start = spelled(first.letters.first_items(3))
   first.before == "." or start is not "INT" | "EXT" | "I/E" | "EST"

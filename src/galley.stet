@@ -1,5 +1,5 @@
 // Sets a script as one long run of lines, before it's broken into pages.
-part blocks, marks
+part elements, marks
 
 import ./parser { Paragraph, Script }
 import ./wrapping { Width, indent, ink, ink_adds_up, is_line, measure_width, width_of, wrap }
@@ -19,43 +19,44 @@ pub data Line {
   text: Text,
   scene: Size?,  // A position among the script's scenes, or none before the first heading.
 
-  // A block is a heading, a speech, a transition, a paragraph of action or a page break, which has
-  // no lines. They're numbered in the script's order.
-  block: Size,
+  // An element is a heading, a speech, a transition, a paragraph of action or a page break, which
+  // has no lines. They're numbered in the script's order.
+  element: Size,
 }
 
 pub type Galley {
   pub readonly lines: List<Line> = [],
-  block_count: Size = 0,
-  pub readonly breaks: Set<Size> = Set(),  // The blocks that are page breaks.
+  element_count: Size = 0,
+  pub readonly breaks: Set<Size> = Set(),  // The elements that are page breaks.
 
-  // For each speech's block, the name that would head a page on which it carries on.
+  // For each speech's element, the name that would head a page on which it carries on.
   pub readonly continued_names: Map<Size, List<Line>> = Map(),
 }
-  claim every line in @lines { line.fits() and line.block < @block_count }
+  claim every line in @lines { line.fits() and line.element < @element_count }
   claim every at in 1..@lines.size { may_follow(@lines[at - 1], @lines[at]) }
 
   // Each speech can carry on, in its own scene and under its own speaker's name.
   claim every line in @lines {
     if line.is_spoken() {
-      @continued_names.get(line.block) is some(name) and are_names_for(name, line.scene, line.block)
+      @continued_names.get(line.element) is some(name)
+        and are_names_for(name, line.scene, line.element)
     }
   }
-  claim every block, name in @continued_names {
-    block < @block_count and repeats(name, speaker_of(@lines, block))
+  claim every element, name in @continued_names {
+    element < @element_count and repeats(name, speaker_of(@lines, element))
   }
 
 pub fn Galley.of(script: Script) -> Galley {
   // **The lines have each of the script's letters once, in order, and are rightly labeled.**
   claim marks_on(result.lines) == script_marks(script)
-  claim every block: Size { result.breaks.has(block) == is_page_break(script, block) }
+  claim every element: Size { result.breaks.has(element) == is_page_break(script, element) }
 
   var galley = Galley {}
   galley.add_paragraphs(script.opening, none)
   for position, scene in script.scenes {
-    invariant galley.block_count == heading_block(script, position)
+    invariant galley.element_count == heading_element(script, position)
 
-    galley.add_block(set(:heading, scene.heading, position, galley.block_count), none, position)
+    galley.add_element(set(:heading, scene.heading, position, galley.element_count), none, position)
     galley.add_paragraphs(scene.paragraphs, position)
   }
 
@@ -63,29 +64,29 @@ pub fn Galley.of(script: Script) -> Galley {
 }
 
 fn Galley.add_paragraphs(edit self, paragraphs: [Paragraph], scene: Size?) {
-  claim @block_count == old @block_count + paragraphs.size
-  claim marks_on(@lines) == marks_on(old @lines) + body_marks(paragraphs, scene, old @block_count)
-  claim every block: Size {
-    @breaks.has(block)
-      == ((old @breaks).has(block) or is_break_at(paragraphs, block - old @block_count))
+  claim @element_count == old @element_count + paragraphs.size
+  claim marks_on(@lines) == marks_on(old @lines) + body_marks(paragraphs, scene, old @element_count)
+  claim every element: Size {
+    @breaks.has(element)
+      == ((old @breaks).has(element) or is_break_at(paragraphs, element - old @element_count))
   }
 
   for at, paragraph in paragraphs {
-    invariant @block_count == old @block_count + at
+    invariant @element_count == old @element_count + at
     invariant every each: Size {
       @breaks.has(each)
-        == ((old @breaks).has(each) or is_break_at(paragraphs[..at], each - old @block_count))
+        == ((old @breaks).has(each) or is_break_at(paragraphs[..at], each - old @element_count))
     }
 
-    block = @block_count
+    element = @element_count
     name = if paragraph is :speech(speaker, _) {
-      set(:speaker, marked_as_continued(speaker), scene, block)
+      set(:speaker, marked_as_continued(speaker), scene, element)
     } else {
       none
     }
 
-    if paragraph is :page_break { @breaks.add(block) }
-    @add_block(set_paragraph(paragraph, scene, block), name, scene)
+    if paragraph is :page_break { @breaks.add(element) }
+    @add_element(set_paragraph(paragraph, scene, element), name, scene)
   }
 }
 
@@ -94,51 +95,53 @@ pub fn Galley.has_break_above(self, at: Size) -> Bool {
   require 0 < at < @lines.size
   claim result == @breaks_above(at)
 
-  for block in @lines[at - 1].block..@lines[at].block {
-    if @breaks.has(block) { return true }
+  for element in @lines[at - 1].element..@lines[at].element {
+    if @breaks.has(element) { return true }
   }
 
   false
 }
 
-fn Galley.add_block(
+fn Galley.add_element(
   edit self,
   take lines: List<Line>,
   take continued_name: List<Line>?,
   scene: Size?,
 ) {
-  proved require is_block(lines, scene, @block_count)
+  proved require is_element(lines, scene, @element_count)
   proved require match continued_name {
-    some(name) =>
-      are_names_for(name, scene, @block_count) and repeats(name, speaker_of(lines, @block_count))
+    some(name) => are_names_for(name, scene, @element_count)
+      and repeats(name, speaker_of(lines, @element_count))
     none => every line in lines { not line.is_spoken() }
   }
 
   claim marks_on(@lines) == marks_on(old @lines) + marks_on(old lines)
-  claim @block_count == old @block_count + 1
+  claim @element_count == old @element_count + 1
 
-  prove speaker_of(@lines, @block_count).is_empty()
-  prove every block, _ in @continued_names { speaker_of(lines, block).is_empty() }
-  if take continued_name is some(name) { @continued_names[@block_count] = name }
+  prove speaker_of(@lines, @element_count).is_empty()
+  prove every element, _ in @continued_names { speaker_of(lines, element).is_empty() }
+  if take continued_name is some(name) { @continued_names[@element_count] = name }
   @lines.append(lines)
-  @block_count += 1
+  @element_count += 1
 }
 
-fn set_paragraph(paragraph: Paragraph, scene: Size?, block: Size) -> List<Line> {
-  claim marks_on(result) == paragraph_marks(paragraph, scene, block)
-  claim is_block(result, scene, block)
+fn set_paragraph(paragraph: Paragraph, scene: Size?, element: Size) -> List<Line> {
+  claim marks_on(result) == paragraph_marks(paragraph, scene, element)
+  claim is_element(result, scene, element)
   claim match paragraph {
-    :speech(speaker, _) => ink_on(speaker_of(result, block)) == ink(speaker)
+    :speech(speaker, _) => ink_on(speaker_of(result, element)) == ink(speaker)
     :action(_) | :transition(_) | :page_break => every line in result { not line.is_spoken() }
   }
 
   var lines = List<Line>()
   match paragraph {
-    :action(texts) => for text in texts { lines.append(set(:action, text, scene, block)) }
-    :transition(texts) => for text in texts { lines.append(set(:transition, text, scene, block)) }
+    :action(texts) => for text in texts { lines.append(set(:action, text, scene, element)) }
+    :transition(texts) => for text in texts { lines.append(set(:transition, text, scene, element)) }
     :speech(speaker, texts) => {
-      lines = set(:speaker, speaker, scene, block)
-      for text in texts { lines.append(set(style_in_speech(text), text, scene, block)) }
+      lines = set(:speaker, speaker, scene, element)
+      for text in texts {
+        lines.append(set(style_in_speech(text), text, scene, element))
+      }
     }
     :page_break => {}
   }
@@ -153,18 +156,18 @@ fn style_in_speech(text: Str) -> Style {
   if text.starts_with("(") and text.find(')') == text.size - 1 { :parenthetical } else { :dialogue }
 }
 
-fn set(style: Style, text: Str, scene: Size?, block: Size) -> List<Line> {
+fn set(style: Style, text: Str, scene: Size?, element: Size) -> List<Line> {
   claim result.map(line => line.text) == wrap(text, style.width)
   claim every line in result {
-    line.style == style and line.scene == scene and line.block == block
+    line.style == style and line.scene == scene and line.element == element
   }
 
-  claim marks_on(result) == marks(text, style, scene, block)
-  claim is_block(result, scene, block) and ink_on(result) == ink(text)
+  claim marks_on(result) == marks(text, style, scene, element)
+  claim is_element(result, scene, element) and ink_on(result) == ink(text)
 
   parts = wrap(text, style.width)
-  lines = parts.map(part => Line { style, text: part, scene, block })
-  proof marks_of_run(lines, parts, style, scene, block)
+  lines = parts.map(part => Line { style, text: part, scene, element })
+  proof marks_of_run(lines, parts, style, scene, element)
   lines
 }
 

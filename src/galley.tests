@@ -14,9 +14,9 @@ test "each style wraps at its own width" {
   expect lines[1..].count(line => line.style == style) == 1 + extra
 }
 
-test "lines know their scene and their block" {
+test "lines know their scene and their element" {
   lines = lines_of("FADE IN:\n\nINT. A\n\nRain.\nWind.\n\nADE\n(low)\n(a) b (c)\n\nINT. B")
-  expect lines.map(line => (line.style, line.scene, line.block)) == [
+  expect lines.map(line => (line.style, line.scene, line.element)) == [
     (:action, none, 0),
     (:heading, 0, 1),
     (:action, 0, 2),

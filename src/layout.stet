@@ -18,13 +18,13 @@ spec fn is_parted(page: Page, next: Page) -> Bool {
   written_lines(page.rows).last() is some(foot)
     and written_lines(next.rows).first() is some(top)
     and ((foot.style is :heading and foot.scene == top.scene)
-      or (foot.style is :speaker and foot.block == top.block))
+      or (foot.style is :speaker and foot.element == top.element))
 }
 
 // Whether all that a page's lines have above any page break is the heading of the scene below it.
 spec fn keeps_breaks(script: Script, lines: [Line]) -> Bool {
   every at in 1..lines.size {
-    if any block in lines[at - 1].block..lines[at].block { is_page_break(script, block) } {
+    if any element in lines[at - 1].element..lines[at].element { is_page_break(script, element) } {
       every line in lines[..at] { line.style is :heading and line.scene == lines[at].scene }
     }
   }
@@ -32,7 +32,7 @@ spec fn keeps_breaks(script: Script, lines: [Line]) -> Bool {
 
 pub fn lay_out(script: Script) -> Layout {
   // **The pages have each of the script's letters once and in order,** with its accents, in its own
-  // style, scene and block.
+  // style, scene and element.
   claim if succeeds { marks_on(all_written(result.pages)) == script_marks(script) }
 
   // **Nothing runs off a page, and nothing is stranded at its foot.**

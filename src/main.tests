@@ -356,7 +356,7 @@ test "sections and synopses between paragraphs change nothing" (seed: u64) with 
   var rng = random.new(seed)
   script = drawn.script(edit rng)
   var text = ""
-  for at, block in script.blocks {
+  for at, element in script.elements {
     if script.needs_blank_above(at) or not script.follows_heading(at) or rng.chance(0.5) {
       text.add("\n")
     }
@@ -366,7 +366,7 @@ test "sections and synopses between paragraphs change nothing" (seed: u64) with 
       text.add(drawn.one_of(edit rng, sections + ["= They meet.\n", "==\n\n", "=== Act two\n"]))
     }
 
-    text.add(block.fountain())
+    text.add(element.fountain())
   }
 
   with_tool(() => expect_pages_of(script, text))
@@ -376,9 +376,9 @@ test "the same scenes are found with no blank lines around headings" (seed: u64)
   var rng = random.new(seed)
   script = drawn.script(edit rng)
   var text = ""
-  for at, block in script.blocks {
+  for at, element in script.elements {
     // Right under a heading, doubtful action needs no ! either.
-    lines = block.fountain()
+    lines = element.fountain()
     text.add(if script.needs_blank_above(at) { "\n{lines}" } else { lines.trim_prefix("!") })
   }
 
@@ -390,12 +390,12 @@ test "the same scenes are found with no blank lines around headings" (seed: u64)
 
 test "a doubtful line is refused wherever it could start a scene" (seed: u64) with scenarios {
   var rng = random.new(seed)
-  blocks = drawn.script(edit rng).blocks.map(block => block.fountain() + "\n")
-  at = rng.below(blocks.size + 1)
-  above = blocks[..at].join("") + drawn.one_of(edit rng, ["", "# Act two\n", "[[check]]\n"])
+  elements = drawn.script(edit rng).elements.map(element => element.fountain() + "\n")
+  at = rng.below(elements.size + 1)
+  above = elements[..at].join("") + drawn.one_of(edit rng, ["", "# Act two\n", "[[check]]\n"])
   line = drawn.doubtful_start(edit rng) + drawn.one_of(edit rng, ["", " #1", " #1# MARINA", "62."])
   with_tool(() => {
-    write_file("script", "{above}{line}\n{blocks[at..].join("")}")
+    write_file("script", "{above}{line}\n{elements[at..].join("")}")
     expect run_command("script") == doubt_on(above.count("\n") + 1)
   })
 }

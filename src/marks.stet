@@ -3,15 +3,15 @@
 part of galley
 
 // A letter other than a space, with its accents.
-pub spec data Mark { glyph: [Char], style: Style, scene: Int?, block: Int }
+pub spec data Mark { glyph: [Char], style: Style, scene: Int?, element: Int }
 
-spec fn marks(text: Str, style: Style, scene: Int?, block: Int) -> [Mark] {
-  ink(text).map(glyph => Mark { glyph, style, scene, block })
+spec fn marks(text: Str, style: Style, scene: Int?, element: Int) -> [Mark] {
+  ink(text).map(glyph => Mark { glyph, style, scene, element })
 }
 
 // The marks that lines have, going by their own labels.
 pub spec fn marks_on(lines: [Line]) -> [Mark] {
-  lines.flat_map(line => marks(line.text, line.style, line.scene, line.block))
+  lines.flat_map(line => marks(line.text, line.style, line.scene, line.element))
 }
 
 // The marks that a script should have, going by where each letter is in it.
@@ -21,43 +21,43 @@ pub spec fn script_marks(script: Script) -> [Mark] {
 
 spec fn marks_before_scene(script: Script, position: Int) -> [Mark] {
   scene = script.scenes.get(position - 1) else return body_marks(script.opening, none, 0)
-  block = heading_block(script, position - 1)
+  element = heading_element(script, position - 1)
   marks_before_scene(script, position - 1)
-    + marks(scene.heading, :heading, position - 1, block)
-    + body_marks(scene.paragraphs, position - 1, block + 1)
+    + marks(scene.heading, :heading, position - 1, element)
+    + body_marks(scene.paragraphs, position - 1, element + 1)
 }
 
-// Whether the block with this number is one of the script's page breaks.
-pub spec fn is_page_break(script: Script, block: Int) -> Bool {
-  is_break_before_scene(script, script.scenes.size, block)
+// Whether the element with this number is one of the script's page breaks.
+pub spec fn is_page_break(script: Script, element: Int) -> Bool {
+  is_break_before_scene(script, script.scenes.size, element)
 }
 
-spec fn is_break_before_scene(script: Script, position: Int, block: Int) -> Bool {
-  scene = script.scenes.get(position - 1) else return is_break_at(script.opening, block)
-  is_break_before_scene(script, position - 1, block)
-    or is_break_at(scene.paragraphs, block - heading_block(script, position - 1) - 1)
+spec fn is_break_before_scene(script: Script, position: Int, element: Int) -> Bool {
+  scene = script.scenes.get(position - 1) else return is_break_at(script.opening, element)
+  is_break_before_scene(script, position - 1, element)
+    or is_break_at(scene.paragraphs, element - heading_element(script, position - 1) - 1)
 }
 
 spec fn is_break_at(paragraphs: [Paragraph], at: Int) -> Bool {
   paragraphs.get(at) is some(:page_break)
 }
 
-spec fn heading_block(script: Script, position: Int) -> Int {
+spec fn heading_element(script: Script, position: Int) -> Int {
   script.opening.size + script.scenes.first_items(position).sum(scene => 1 + scene.paragraphs.size)
 }
 
-spec fn body_marks(paragraphs: [Paragraph], scene: Int?, first_block: Int) -> [Mark] {
+spec fn body_marks(paragraphs: [Paragraph], scene: Int?, first_element: Int) -> [Mark] {
   last = paragraphs.last() else return []
   rest = paragraphs[..paragraphs.size - 1]
-  body_marks(rest, scene, first_block) + paragraph_marks(last, scene, first_block + rest.size)
+  body_marks(rest, scene, first_element) + paragraph_marks(last, scene, first_element + rest.size)
 }
 
-spec fn paragraph_marks(paragraph: Paragraph, scene: Int?, block: Int) -> [Mark] {
+spec fn paragraph_marks(paragraph: Paragraph, scene: Int?, element: Int) -> [Mark] {
   match paragraph {
-    :action(texts) => texts.flat_map(text => marks(text, :action, scene, block))
-    :transition(texts) => texts.flat_map(text => marks(text, :transition, scene, block))
-    :speech(speaker, texts) => marks(speaker, :speaker, scene, block)
-      + texts.flat_map(text => marks(text, spoken_style(text), scene, block))
+    :action(texts) => texts.flat_map(text => marks(text, :action, scene, element))
+    :transition(texts) => texts.flat_map(text => marks(text, :transition, scene, element))
+    :speech(speaker, texts) => marks(speaker, :speaker, scene, element)
+      + texts.flat_map(text => marks(text, spoken_style(text), scene, element))
     :page_break => []
   }
 }
@@ -70,17 +70,17 @@ spec fn spoken_style(text: Str) -> Style {
   if is_bracketed { :parenthetical } else { :dialogue }
 }
 
-proof fn marks_of_run(lines: [Line], texts: [Text], style: Style, scene: Int?, block: Int) {
+proof fn marks_of_run(lines: [Line], texts: [Text], style: Style, scene: Int?, element: Int) {
   require lines.map(line => line.text) == texts
   require every line in lines {
-    line.style == style and line.scene == scene and line.block == block
+    line.style == style and line.scene == scene and line.element == element
   }
 
   claim ink_on(lines) == texts.flat_map(text => ink(text))
   claim marks_on(lines)
-    == texts.flat_map(text => ink(text)).map(glyph => Mark { glyph, style, scene, block })
+    == texts.flat_map(text => ink(text)).map(glyph => Mark { glyph, style, scene, element })
 
   if not lines.is_empty() {
-    marks_of_run(lines[..lines.size - 1], texts[..lines.size - 1], style, scene, block)
+    marks_of_run(lines[..lines.size - 1], texts[..lines.size - 1], style, scene, element)
   }
 }

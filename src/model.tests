@@ -1,6 +1,6 @@
 // A slow, plain version of the command, written from README.md and NOTES.md. It starts from a drawn
 // script's parts, and shares no code or constant with the program.
-import ./drawn { Block, Drawn, Kind, Letter, Typed, ascii, spelled }
+import ./drawn { Element, Drawn, Kind, Letter, Typed, ascii, spelled }
 
 table margin_and_width(kind: Kind) -> (Int, Int) {
   :heading or :action or :transition => (0, 60)
@@ -32,16 +32,22 @@ fn printed_lines(typed: Typed) -> List<Text> {
   lines
 }
 
-// `above` and `below` count the other lines of its block, apart from a name.
-data Line { text: Text, kind: Kind, block: Int, above: Int, below: Int }
+// `above` and `below` count the other lines of its element, apart from a name.
+data Line { text: Text, kind: Kind, element: Int, above: Int, below: Int }
 
 fn all_lines(script: Drawn) -> List<Line> {
   var lines = List<Line>()
-  for index, block in script.blocks {
-    own = block.lines.flat_map(typed => printed_lines(typed).map(text => (text, typed.kind)))
+  for index, element in script.elements {
+    own = element.lines.flat_map(typed => printed_lines(typed).map(text => (text, typed.kind)))
     name_size = own.count(((_, kind)) => kind is :speaker)
     for at, (text, kind) in own {
-      lines.push(Line { text, kind, block: index, above: at - name_size, below: own.size - at - 1 })
+      lines.push(Line {
+        text,
+        kind,
+        element: index,
+        above: at - name_size,
+        below: own.size - at - 1,
+      })
     }
   }
 
@@ -53,7 +59,7 @@ pub data Row { text: Text, scene: Int? }
 fn page_of(script: Drawn, lines: [Line]) -> List<Row> {
   var rows = List<Row>()
   for at, line in lines {
-    Block { scene, lines: typed } = script.blocks[line.block]
+    Element { scene, lines: typed } = script.elements[line.element]
     is_spoken = line.kind is :dialogue | :parenthetical
     if at == 0 and is_spoken {
       name = Typed { kind: :speaker, letters: typed[0].letters + ascii(" (CONT'D)") }
@@ -85,18 +91,18 @@ fn merit(foot: Line, next: Line?) -> Int {
   if foot.kind is :parenthetical | :transition or foot.above < 1 or foot.below < 2 { 1 } else { 2 }
 }
 
-// The block that a page break puts at the top of a page. A heading stays with its scene's text.
-fn block_at_top(script: Drawn, below: Int) -> Int {
-  is_text = script.blocks.get(below) is some(block) and block.lines[0].kind is not :heading
+// The element that a page break puts at the top of a page. A heading stays with its scene's text.
+fn element_at_top(script: Drawn, below: Int) -> Int {
+  is_text = script.elements.get(below) is some(element) and element.lines[0].kind is not :heading
   if is_text and script.follows_heading(below) { below - 1 } else { below }
 }
 
 // Each act is laid out as if it were a whole script.
 pub fn pages(script: Drawn) -> List<List<Row>> {
-  tops = script.breaks.map(below => block_at_top(script, below))
+  tops = script.breaks.map(below => element_at_top(script, below))
   var acts = Map<Int, List<Line>>()
   for line in all_lines(script) {
-    acts.get_or_insert(tops.count(top => top <= line.block), []).push(line)
+    acts.get_or_insert(tops.count(top => top <= line.element), []).push(line)
   }
 
   acts.values().flat_map(lines => pages_of_act(script, lines))
@@ -131,7 +137,8 @@ pub fn lengths(script: Drawn) -> List<Length> {
   rows = pages(script).flat_map(page => page)
   List.filled_by(script.numbers.size, scene => {
     lines = rows.count(row => row.scene == scene)
-    typed = script.blocks.filter(block => block.scene == scene).flat_map(block => block.lines)
+    typed =
+      script.elements.filter(element => element.scene == scene).flat_map(element => element.lines)
     bytes = typed.sum(line => spelled(line.letters).size)
     Length {
       name: script.numbers[scene],

@@ -39,7 +39,7 @@ pub spec fn written_lines(rows: [Row]) -> [Line] {
 spec fn strands(lines: [Line], at: Int) -> Bool {
   0 < at < lines.size
     and ((lines[at - 1].style is :heading and lines[at - 1].scene == lines[at].scene)
-      or (lines[at - 1].style is :speaker and lines[at - 1].block == lines[at].block))
+      or (lines[at - 1].style is :speaker and lines[at - 1].element == lines[at].element))
 }
 
 // The heading of an empty scene has nothing to be parted from, and nor has a name with no words.
@@ -83,7 +83,7 @@ spec fn is_all_heading(lines: [Line], start: Int, end: Int) -> Bool {
 spec fn runs_over(lines: [Line], at: Int) -> Bool {
   lines.get(at - 1) is some(above)
     and lines.get(at) is some(below)
-    and above.block == below.block
+    and above.element == below.element
     and below.is_spoken()
 }
 
@@ -92,7 +92,7 @@ spec fn runs_over(lines: [Line], at: Int) -> Bool {
 pub spec fn page_rows(galley: Galley, start: Int, end: Int) -> [Row] {
   var rows: [Row] = []
   if runs_over(galley.lines, start) {
-    rows += (galley.continued_names.get(galley.lines[start].block) else []).map(
+    rows += (galley.continued_names.get(galley.lines[start].element) else []).map(
       line => Row.added(line)
     )
   }
@@ -105,13 +105,13 @@ pub spec fn page_rows(galley: Galley, start: Int, end: Int) -> [Row] {
   rows
 }
 
-// Each block but the first has one blank above it, which counts toward that block's scene.
+// Each element but the first has one blank above it, which counts toward that element's scene.
 spec fn spaced(lines: [Line], start: Int, end: Int) -> [Row] {
   if not (0 <= start < end <= lines.size) { return [] }
   last = lines[end - 1]
-  starts_block = end - 1 > start and lines[end - 2].block != last.block
+  starts_element = end - 1 > start and lines[end - 2].element != last.element
   spaced(lines, start, end - 1)
-    + (if starts_block { [:blank(last.scene)] } else { [] })
+    + (if starts_element { [:blank(last.scene)] } else { [] })
     + [:written(last)]
 }
 
@@ -270,13 +270,13 @@ fn break_before(lines: [Line], at: Size) -> Break {
   if at == lines.size { return :good }
   above = lines[at - 1]
   below = lines[at]
-  is_inside_block = above.block == below.block
+  is_inside_element = above.element == below.element
   match above.style {
     :heading => if above.scene == below.scene { :forbidden } else { :poor }
-    :speaker => if is_inside_block { :forbidden } else { :poor }
-    :parenthetical if is_inside_block => :poor
+    :speaker => if is_inside_element { :forbidden } else { :poor }
+    :parenthetical if is_inside_element => :poor
     :action | :parenthetical | :dialogue | :transition => {
-      if below.style is :transition or (is_inside_block and leaves_lone_line(lines, at)) {
+      if below.style is :transition or (is_inside_element and leaves_lone_line(lines, at)) {
         :poor
       } else {
         :good
@@ -285,15 +285,15 @@ fn break_before(lines: [Line], at: Size) -> Break {
   }
 }
 
-// A block that's split should have two lines on each side, not counting the speaker's name.
+// An element that's split should have two lines on each side, not counting the speaker's name.
 fn leaves_lone_line(lines: [Line], at: Size) -> Bool {
   [at - 2, at + 1].any(index => {
     line = lines.get(index) else return true
-    line.block != lines[at].block or line.style is :speaker
+    line.element != lines[at].element or line.style is :speaker
   })
 }
 
-// Blocks have a blank row between them, which belongs to the scene of the one below.
+// Elements have a blank row between them, which belongs to the scene of the one below.
 fn rows_between(galley: Galley, start: Size, end: Size) -> List<Row> {
   require start < end <= galley.lines.size
   claim written_lines(result) == galley.lines[start..end] and result.size >= end - start
@@ -304,7 +304,7 @@ fn rows_between(galley: Galley, start: Size, end: Size) -> List<Row> {
   var rows = List<Row>()
   if splits_speech(galley.lines, start) {
     name =
-      galley.continued_names.get(galley.lines[start].block) else panic("a speech has a speaker")
+      galley.continued_names.get(galley.lines[start].element) else panic("a speech has a speaker")
     for line in name { rows.push(:added(line)) }
   }
 
@@ -319,7 +319,7 @@ fn rows_between(galley: Galley, start: Size, end: Size) -> List<Row> {
     }
 
     line = galley.lines[at]
-    if at > start and galley.lines[at - 1].block != line.block { rows.push(:blank(line.scene)) }
+    if at > start and galley.lines[at - 1].element != line.element { rows.push(:blank(line.scene)) }
     rows.push(:written(line))
   }
 
@@ -333,6 +333,6 @@ fn rows_between(galley: Galley, start: Size, end: Size) -> List<Row> {
 
 fn splits_speech(lines: [Line], at: Size) -> Bool {
   0 < at < lines.size
-    and lines[at - 1].block == lines[at].block
+    and lines[at - 1].element == lines[at].element
     and lines[at].style is :dialogue | :parenthetical
 }

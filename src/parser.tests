@@ -79,10 +79,10 @@ fn numbers_in(text: Str) -> List<Text> { read_script(text).scenes.map(scene => s
 test "putting in a lettered scene anywhere changes no other scene's number" (seed: u64) {
   var rng = random.new(seed)
   script = drawn.script(edit rng)
-  blocks = script.blocks.map(block => block.fountain() + "\n")
-  at = rng.below(blocks.size + 1)
+  elements = script.elements.map(element => element.fountain() + "\n")
+  at = rng.below(elements.size + 1)
   heading = drawn.one_of(edit rng, ["7Z. INT. NEW", "INT. NEW #7Z#", ".NEW #z7#"])
-  numbers = numbers_in("{blocks[..at].join("")}{heading}\n\n{blocks[at..].join("")}")
+  numbers = numbers_in("{elements[..at].join("")}{heading}\n\n{elements[at..].join("")}")
   expect numbers.size == script.numbers.size + 1
   expect numbers.filter(number => not number.has('Z')) == numbers_in(script.fountain())
 }

@@ -1,4 +1,4 @@
-// The terms in which Galley's claims describe its lines and blocks.
+// The terms in which Galley's claims describe its lines and elements.
 part of galley
 
 pub spec fn Line.fits(self) -> Bool { is_line(@text, @style.width) }
@@ -7,28 +7,29 @@ pub spec fn Line.is_heading_or_name(self) -> Bool { @style is :heading | :speake
 
 pub spec fn Galley.breaks_above(self, at: Int) -> Bool {
   0 < at < @lines.size
-    and any block in @lines[at - 1].block..@lines[at].block { @breaks.has(block) }
+    and any element in @lines[at - 1].element..@lines[at].element { @breaks.has(element) }
 }
 
-// A block stays in one scene, and a heading or a name comes only at its top.
+// An element stays in one scene, and a heading or a name comes only at its top.
 spec fn may_follow(above: Line, below: Line) -> Bool {
-  above.block != below.block
+  above.element != below.element
     or (above.scene == below.scene
       and (above.is_heading_or_name() or not below.is_heading_or_name())
       and (above.style is :heading or below.style is not :heading))
 }
 
-pub spec fn are_names_for(lines: [Line], scene: Size?, block: Size) -> Bool {
-  is_block(lines, scene, block) and every line in lines { line.style is :speaker }
+pub spec fn are_names_for(lines: [Line], scene: Size?, element: Size) -> Bool {
+  is_element(lines, scene, element) and every line in lines { line.style is :speaker }
 }
 
-spec fn is_block(lines: [Line], scene: Size?, block: Size) -> Bool {
-  (every line in lines { line.fits() and line.scene == scene and line.block == block })
-    and every at in 1..lines.size { may_follow(lines[at - 1], lines[at]) }
+spec fn is_element(lines: [Line], scene: Size?, element: Size) -> Bool {
+  (every line in lines {
+    line.fits() and line.scene == scene and line.element == element
+  }) and every at in 1..lines.size { may_follow(lines[at - 1], lines[at]) }
 }
 
-spec fn speaker_of(lines: [Line], block: Size) -> [Line] {
-  lines.filter(line => line.block == block and line.style is :speaker)
+spec fn speaker_of(lines: [Line], element: Size) -> [Line] {
+  lines.filter(line => line.element == element and line.style is :speaker)
 }
 
 spec fn ink_on(lines: [Line]) -> [[Char]] { lines.flat_map(line => ink(line.text)) }
