@@ -21,9 +21,9 @@ pub data Typed {
 // A heading, a speech, a transition or a paragraph of action.
 pub data Element { scene: Int?, lines: List<Typed> }
 
-// `breaks` has the element that's below each page break, or the number of elements for one at the
-// end.
-pub data Drawn { elements: List<Element>, numbers: List<Text>, breaks: List<Int> = [] }
+// `page_breaks` has the element that's below each page break, or the number of elements for one at
+// the end.
+pub data Drawn { elements: List<Element>, numbers: List<Text>, page_breaks: List<Int> = [] }
 
 pub fn spelled(letters: [Letter]) -> Text { letters.map(letter => letter.text).join("") }
 pub fn ascii(text: Str) -> List<Letter> { text.char_list().map(char => Letter { text: "{char}" }) }
@@ -214,9 +214,12 @@ pub fn script(edit rng: Rng) -> Drawn {
 }
 
 // The same, with a few page breaks or many. Each is as likely under a heading as anywhere else.
-pub fn script_with_breaks(edit rng: Rng) -> Drawn {
+pub fn script_with_page_breaks(edit rng: Rng) -> Drawn {
   var drawn = script(edit rng)
-  for _ in 0..some_count(edit rng, 6, 60) { drawn.breaks.push(rng.below(drawn.elements.size + 1)) }
+  for _ in 0..some_count(edit rng, 6, 60) {
+    drawn.page_breaks.push(rng.below(drawn.elements.size + 1))
+  }
+
   drawn
 }
 
@@ -234,7 +237,7 @@ pub fn Element.fountain(self) -> Text {
 pub fn Drawn.fountain(self) -> Text {
   var text = ""
   for at in 0..=@elements.size {
-    text.add("===\n\n".repeat(@breaks.count(below => below == at)))
+    text.add("===\n\n".repeat(@page_breaks.count(below => below == at)))
     if @elements.get(at) is some(element) { text.add(element.fountain() + "\n") }
   }
 
@@ -317,13 +320,13 @@ fn comment(edit rng: Rng) -> Text {
 // The same line with comments anywhere in it, even inside a word. Also returns how many line breaks
 // there are before its text starts.
 pub fn commented(edit rng: Rng, line: Str) -> (Text, Int) {
-  var out = "", breaks_before: Int? = none
+  var out = "", line_breaks_before: Int? = none
   for at, char in line.char_list() {
     while rng.chance(if at == 0 { 0.3 } else { 0.05 }) { out.add(comment(edit rng)) }
-    if breaks_before is none and not char.is_space() { breaks_before = out.count("\n") }
+    if line_breaks_before is none and not char.is_space() { line_breaks_before = out.count("\n") }
     out.push_char(char)
   }
 
   if rng.chance(0.2) { out.add(comment(edit rng)) }
-  (out, breaks_before else panic("a blank line with a comment in it isn't blank"))
+  (out, line_breaks_before else panic("a blank line with a comment in it isn't blank"))
 }

@@ -5,9 +5,9 @@ pub spec fn Line.fits(self) -> Bool { is_line(@text, @style.width) }
 pub spec fn Line.is_spoken(self) -> Bool { @style is :dialogue | :parenthetical }
 pub spec fn Line.is_heading_or_name(self) -> Bool { @style is :heading | :speaker }
 
-pub spec fn Galley.breaks_above(self, at: Int) -> Bool {
+pub spec fn Galley.is_under_page_break(self, at: Int) -> Bool {
   0 < at < @lines.size
-    and any element in @lines[at - 1].element..@lines[at].element { @breaks.has(element) }
+    and any element in @lines[at - 1].element..@lines[at].element { @page_breaks.has(element) }
 }
 
 // An element stays in one scene, and a heading or a name comes only at its top.

@@ -1,4 +1,4 @@
-// Sets a script as one long run of lines, before it's broken into pages.
+// Sets a script as one long run of lines, before it's divided into pages.
 part elements, marks
 
 import ./parser { Paragraph, Script }
@@ -27,7 +27,7 @@ pub data Line {
 pub type Galley {
   pub readonly lines: List<Line> = [],
   element_count: Size = 0,
-  pub readonly breaks: Set<Size> = Set(),  // The elements that are page breaks.
+  pub readonly page_breaks: Set<Size> = Set(),  // The elements that are page breaks.
 
   // For each speech's element, the name that would head a page on which it carries on.
   pub readonly continued_names: Map<Size, List<Line>> = Map(),
@@ -49,7 +49,9 @@ pub type Galley {
 pub fn Galley.of(script: Script) -> Galley {
   // **The lines have each of the script's letters once, in order, and are rightly labeled.**
   claim marks_on(result.lines) == script_marks(script)
-  claim every element: Size { result.breaks.has(element) == is_page_break(script, element) }
+  claim every element: Size {
+    result.page_breaks.has(element) == is_page_break(script, element)
+  }
 
   var galley = Galley {}
   galley.add_paragraphs(script.opening, none)
@@ -67,15 +69,17 @@ fn Galley.add_paragraphs(edit self, paragraphs: [Paragraph], scene: Size?) {
   claim @element_count == old @element_count + paragraphs.size
   claim marks_on(@lines) == marks_on(old @lines) + body_marks(paragraphs, scene, old @element_count)
   claim every element: Size {
-    @breaks.has(element)
-      == ((old @breaks).has(element) or is_break_at(paragraphs, element - old @element_count))
+    @page_breaks.has(element)
+      == ((old @page_breaks).has(element)
+        or is_page_break_at(paragraphs, element - old @element_count))
   }
 
   for at, paragraph in paragraphs {
     invariant @element_count == old @element_count + at
     invariant every each: Size {
-      @breaks.has(each)
-        == ((old @breaks).has(each) or is_break_at(paragraphs[..at], each - old @element_count))
+      @page_breaks.has(each)
+        == ((old @page_breaks).has(each)
+          or is_page_break_at(paragraphs[..at], each - old @element_count))
     }
 
     element = @element_count
@@ -85,18 +89,18 @@ fn Galley.add_paragraphs(edit self, paragraphs: [Paragraph], scene: Size?) {
       none
     }
 
-    if paragraph is :page_break { @breaks.add(element) }
+    if paragraph is :page_break { @page_breaks.add(element) }
     @add_element(set_paragraph(paragraph, scene, element), name, scene)
   }
 }
 
 // Whether the writer put a page break between lines[at] and the line before it.
-pub fn Galley.has_break_above(self, at: Size) -> Bool {
+pub fn Galley.has_page_break_above(self, at: Size) -> Bool {
   require 0 < at < @lines.size
-  claim result == @breaks_above(at)
+  claim result == @is_under_page_break(at)
 
   for element in @lines[at - 1].element..@lines[at].element {
-    if @breaks.has(element) { return true }
+    if @page_breaks.has(element) { return true }
   }
 
   false

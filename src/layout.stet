@@ -22,7 +22,7 @@ spec fn is_parted(page: Page, next: Page) -> Bool {
 }
 
 // Whether all that a page's lines have above any page break is the heading of the scene below it.
-spec fn keeps_breaks(script: Script, lines: [Line]) -> Bool {
+spec fn keeps_page_breaks(script: Script, lines: [Line]) -> Bool {
   every at in 1..lines.size {
     if any element in lines[at - 1].element..lines[at].element { is_page_break(script, element) } {
       every line in lines[..at] { line.style is :heading and line.scene == lines[at].scene }
@@ -48,7 +48,7 @@ pub fn lay_out(script: Script) -> Layout {
   // **What's printed after a page break starts a page,** under its heading if that would be
   // stranded.
   claim if succeeds {
-    every page in result.pages { keeps_breaks(script, written_lines(page.rows)) }
+    every page in result.pages { keeps_page_breaks(script, written_lines(page.rows)) }
   }
 
   // Each scene is measured on these pages.
@@ -68,7 +68,10 @@ pub fn lay_out(script: Script) -> Layout {
   }
 
   proof pages_join(galley.lines, laid_out)
-  prove every page in laid_out { keeps_breaks(script, galley.lines[page.start..page.end]) }
+  prove every page in laid_out {
+    keeps_page_breaks(script, galley.lines[page.start..page.end])
+  }
+
   Layout { scenes: lengths.measure(script.scenes, laid_out), pages: laid_out }
 }
 

@@ -315,7 +315,7 @@ test "comments change nothing, and any that's left open is refused" (seed: u64) 
 test "a comment changes nothing, wherever it is and however it's broken" (seed: u64)
     with scenarios {
   var rng = random.new(seed)
-  script = drawn.script_with_breaks(edit rng)
+  script = drawn.script_with_page_breaks(edit rng)
   lines = script.fountain().lines()
   var text = ""
   for at, line in lines {
@@ -343,9 +343,9 @@ test "a refusal names the line where the text around a comment starts" (seed: u6
       ("2 INT. B #3#", "this heading is numbered 2 in front"),
       ("Est. 1962, says the sign.", "this could be action or a heading"),
     ] {
-      (typed, breaks_before) = drawn.commented(edit rng, "{indent}{line}")
+      (typed, line_breaks_before) = drawn.commented(edit rng, "{indent}{line}")
       write_file("script", "{above}{typed}")
-      starts_on = above.count("\n") + breaks_before + 1
+      starts_on = above.count("\n") + line_breaks_before + 1
       expect run_command("script").stderr
         .starts_with("eighths: script: line {starts_on}: {message}")
     }
@@ -428,7 +428,7 @@ test "a script is measured as it looks, whatever was pasted into it" (seed: u64)
 
 test "a script is the same whether its lines end in LF, CRLF or CR" (seed: u64) with scenarios {
   var rng = random.new(seed)
-  script = drawn.script_with_breaks(edit rng)
+  script = drawn.script_with_page_breaks(edit rng)
   var text = ""
   for line in script.fountain().lines() {
     if not line.is_empty() { text.add(drawn.commented(edit rng, line).0) }
@@ -446,7 +446,7 @@ test "a script is the same whether its lines end in LF, CRLF or CR" (seed: u64) 
 test "a drawn script with page breaks has the model's pages and lengths" (seed: u64)
     with scenarios {
   var rng = random.new(seed)
-  script = drawn.script_with_breaks(edit rng)
+  script = drawn.script_with_page_breaks(edit rng)
   with_tool(() => {
     expect_pages_of(script, script.fountain())
     expect run_command("drawn") == CommandResult { stdout: model.scene_report(script) }
@@ -749,7 +749,7 @@ fn write_drawn_block(edit rng: random.Rng) -> (List<Text>, List<model.Episode>) 
     script = if rng.chance(0.5) {
       drawn.script(edit rng)
     } else {
-      drawn.script_with_breaks(edit rng)
+      drawn.script_with_page_breaks(edit rng)
     }
 
     file = "{number}{drawn.one_of(edit rng, [".fountain", "csv", ".csv.txt"])}"
@@ -864,7 +864,7 @@ test "an act starts on a fresh page" with scenarios {
   })
 }
 
-test "days are judged on the pages that breaks make" with scenarios {
+test "days are judged on the pages that page breaks make" with scenarios {
   with_tool(() => {
     write_file("ep.fountain", two_acts)
     write_file("days.csv", "day,allowance,scenes\nMon,1/8,2\nTue,1/8,1\n")
@@ -885,7 +885,7 @@ test "days are judged on the pages that breaks make" with scenarios {
   })
 }
 
-test "whatever is printed after a break starts the next page" with scenarios {
+test "whatever is printed after a page break starts the next page" with scenarios {
   with_tool(() => {
     write_file(
       "ep.fountain",
@@ -915,7 +915,7 @@ test "whatever is printed after a break starts the next page" with scenarios {
   })
 }
 
-test "breaks at either end, or in a row, make no empty page" with scenarios {
+test "page breaks at either end, or in a row, make no empty page" with scenarios {
   with_tool(() => {
     write_file(
       "ep.fountain",
@@ -966,7 +966,7 @@ fn bank_queue(customers: Size) -> Text {
   "INT. BANK - DAY\n\n" + List.filled_by(customers, at => "Customer {at + 1} waits.\n").join("")
 }
 
-test "a break where a page ends anyway adds no page" with scenarios {
+test "a page break where a page ends anyway adds no page" with scenarios {
   with_tool(() => {
     second = "EXT. BANK - DAY\n\nAdé gives up.\n"
     third = "EXT. ROAD - DAY\n\nAdé walks.\n"
@@ -978,7 +978,7 @@ test "a break where a page ends anyway adds no page" with scenarios {
   })
 }
 
-test "a break counts toward no scene, and doesn't end one" with scenarios {
+test "a page break counts toward no scene, and doesn't end one" with scenarios {
   with_tool(() => {
     reasons = List.filled_by(7, at => "Reason {at + 1}.\n").join("")
     write_file(
@@ -1005,7 +1005,7 @@ test "a break counts toward no scene, and doesn't end one" with scenarios {
   })
 }
 
-test "a block's Pages column counts the pages that breaks make" with scenarios {
+test "a block's Pages column counts the pages that page breaks make" with scenarios {
   with_tool(() => {
     write_file("ep4.fountain", two_acts)
     write_file(

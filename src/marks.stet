@@ -1,5 +1,5 @@
 // What claims compare a layout with: a script's letters, each with the labels that it should have.
-// None of this depends on where lines or pages break.
+// None of this depends on where lines wrap or pages end.
 part of galley
 
 // A letter other than a space, with its accents.
@@ -29,16 +29,16 @@ spec fn marks_before_scene(script: Script, position: Int) -> [Mark] {
 
 // Whether the element with this number is one of the script's page breaks.
 pub spec fn is_page_break(script: Script, element: Int) -> Bool {
-  is_break_before_scene(script, script.scenes.size, element)
+  is_page_break_before_scene(script, script.scenes.size, element)
 }
 
-spec fn is_break_before_scene(script: Script, position: Int, element: Int) -> Bool {
-  scene = script.scenes.get(position - 1) else return is_break_at(script.opening, element)
-  is_break_before_scene(script, position - 1, element)
-    or is_break_at(scene.paragraphs, element - heading_element(script, position - 1) - 1)
+spec fn is_page_break_before_scene(script: Script, position: Int, element: Int) -> Bool {
+  scene = script.scenes.get(position - 1) else return is_page_break_at(script.opening, element)
+  is_page_break_before_scene(script, position - 1, element)
+    or is_page_break_at(scene.paragraphs, element - heading_element(script, position - 1) - 1)
 }
 
-spec fn is_break_at(paragraphs: [Paragraph], at: Int) -> Bool {
+spec fn is_page_break_at(paragraphs: [Paragraph], at: Int) -> Bool {
   paragraphs.get(at) is some(:page_break)
 }
 

@@ -99,7 +99,7 @@ fn element_at_top(script: Drawn, below: Int) -> Int {
 
 // Each act is laid out as if it were a whole script.
 pub fn pages(script: Drawn) -> List<List<Row>> {
-  tops = script.breaks.map(below => element_at_top(script, below))
+  tops = script.page_breaks.map(below => element_at_top(script, below))
   var acts = Map<Int, List<Line>>()
   for line in all_lines(script) {
     acts.get_or_insert(tops.count(top => top <= line.element), []).push(line)

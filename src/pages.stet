@@ -1,4 +1,5 @@
-// Breaks a galley into pages.
+// Divides a galley into pages. A page break is the writer's ===, and an end is any place where a
+// page ends or might.
 part proofs/pages
 
 import ./galley { Galley, Line, Style }
@@ -56,7 +57,7 @@ spec fn ends_well(lines: [Line], start: Int, end: Int) -> Bool {
 // or else between the heading that starts there and the rest of its scene.
 spec fn is_forced(galley: Galley, at: Int) -> Bool {
   not strands(galley.lines, at) and any below in at..galley.lines.size {
-    galley.breaks_above(below) and is_all_heading(galley.lines, at, below)
+    galley.is_under_page_break(below) and is_all_heading(galley.lines, at, below)
   }
 }
 
@@ -64,11 +65,11 @@ spec fn has_none_forced(galley: Galley, start: Int, end: Int) -> Bool {
   every at in start + 1..end { not is_forced(galley, at) }
 }
 
-// If a page has a page break inside it, then all that's above the break is a heading that it would
+// If a page has a page break inside it, then all that's above it is a heading that it would
 // have stranded.
-spec fn stops_at_breaks(galley: Galley, start: Int, end: Int) -> Bool {
+spec fn stops_at_page_breaks(galley: Galley, start: Int, end: Int) -> Bool {
   every at in start + 1..end {
-    if galley.breaks_above(at) { is_all_heading(galley.lines, start, at) }
+    if galley.is_under_page_break(at) { is_all_heading(galley.lines, start, at) }
   }
 }
 
@@ -131,7 +132,7 @@ pub fn paginate(galley: Galley, height: Size) -> List<Page> {
 
   // **No page runs on past one of the writer's page breaks.**
   claim if succeeds {
-    every page in result { stops_at_breaks(galley, page.start, page.end) }
+    every page in result { stops_at_page_breaks(galley, page.start, page.end) }
   }
 
   // Nothing runs off the page, and each page prints just its own lines, of which it has some.
@@ -162,7 +163,7 @@ pub fn paginate(galley: Galley, height: Size) -> List<Page> {
   while start < galley.lines.size {
     end = page_end(galley, start, height) else fail TooTall { scene: galley.lines[start].scene }
     prove every at in start + 1..end {
-      if galley.breaks_above(at) { is_all_heading(galley.lines, start, at) }
+      if galley.is_under_page_break(at) { is_all_heading(galley.lines, start, at) }
     } by {
       heading_runs_to_top(galley, start, at, at)
     }
@@ -174,8 +175,8 @@ pub fn paginate(galley: Galley, height: Size) -> List<Page> {
   pages
 }
 
-// A page ends at the writer's next page break if that fits. Otherwise it ends at the last good
-// break that fits, or at the last poor one if it has no good one.
+// A page ends at the writer's next page break if that fits. Otherwise it ends at the last place
+// that fits and is rated good, or else at the last that's rated poor.
 fn page_end(galley: Galley, start: Size, height: Size) -> Size? {
   require start < galley.lines.size
 
@@ -187,7 +188,7 @@ fn page_end(galley: Galley, start: Size, height: Size) -> Size? {
       and page_rows(galley, start, end).size <= height
   }
 
-  // It gives up only if every break within `height` lines would strand something or overfill the
+  // It gives up only if every end within `height` lines would strand something or overfill the
   // page.
   claim if result is none {
     every end in start + 1..min(start + height, galley.lines.size) + 1 {
@@ -206,20 +207,19 @@ fn page_end(galley: Galley, start: Size, height: Size) -> Size? {
     }
 
     invariant every later in end..min(start + height, galley.lines.size) + 1 {
-      page_rows(galley, start, later).size > height
-        or break_before(galley.lines, later) is not :good
+      page_rows(galley, start, later).size > height or rate_end(galley.lines, later) is not :good
     }
 
     if rows_between(galley, start, end).size > height { continue }
-    match break_before(galley.lines, end) {
+    match rate_end(galley.lines, end) {
       :good => return end
       :poor => if last_resort is none { last_resort = end }
       :forbidden => {}
     }
   }
 
-  // The break above a run of headings and names is a good one, and fits if a later one does. No
-  // good break was found, so such a run can only start at the top of the page.
+  // The end above a run of headings and names is a good one, and fits if a later one does. No
+  // good end was found, so such a run can only start at the top of the page.
   prove every end in start + 1..min(start + height, galley.lines.size) + 1 {
     page_rows(galley, start, end).size > height or ends_well(galley.lines, start, end)
   }
@@ -240,7 +240,7 @@ fn forced_end(galley: Galley, start: Size, height: Size) -> Size? {
   }
 
   for end in start + 1..min(start + height + 1, galley.lines.size) {
-    if is_forced_break(galley, end) {
+    if is_forced_end(galley, end) {
       return if rows_between(galley, start, end).size <= height { end } else { none }
     }
   }
@@ -249,22 +249,24 @@ fn forced_end(galley: Galley, start: Size, height: Size) -> Size? {
 }
 
 // A page break right under a heading would strand it, so that one ends the page above the heading.
-fn is_forced_break(galley: Galley, at: Size) -> Bool {
+fn is_forced_end(galley: Galley, at: Size) -> Bool {
   require 0 < at < galley.lines.size
   claim result == is_forced(galley, at)
 
   for below in at..galley.lines.size {
     if galley.lines[below].scene != galley.lines[at].scene { return false }
-    if galley.has_break_above(below) { return break_before(galley.lines, at) is not :forbidden }
+    if galley.has_page_break_above(below) { return rate_end(galley.lines, at) is not :forbidden }
     if galley.lines[below].style is not :heading { return false }
   }
 
   false
 }
 
-type Break = good | poor | forbidden
+// How well a page would end at some place, if the writer hasn't ended it there.
+type Rating = good | poor | forbidden
 
-fn break_before(lines: [Line], at: Size) -> Break {
+// Rates a page that would end before lines[at].
+fn rate_end(lines: [Line], at: Size) -> Rating {
   require 0 < at <= lines.size
 
   if at == lines.size { return :good }

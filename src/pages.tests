@@ -68,12 +68,12 @@ test "a page ends at ===, wherever on the page that is" {
   expect laid_out("INT. A\n\na\n\n===\n\nCUT TO:", height) == ["INT. A//a", "CUT TO:"]
 }
 
-test "what doesn't fit above === is split as usual, and the break still holds" {
+test "what doesn't fit above === is split as usual, and the page break still holds" {
   expect laid_out("INT. A\n\na\n\nb\nc\nd\ne\n\n===\n\nf", each(6, 7))
     == ["INT. A//a//b/c", "d/e", "f"]
 }
 
-test "a paragraph that prints nothing doesn't get a page from the breaks around it" {
+test "a paragraph that prints nothing doesn't get a page from the page breaks around it" {
   gap = "===\n\n{each("!", ">", "\u{301}", "@\n\u{301}")}\n\n===\n\n"
   expect laid_out("{gap}INT. A\n\na\n\n{gap}b\n\n{gap}", 9) == ["INT. A//a", "b"]
 }

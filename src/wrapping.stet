@@ -1,8 +1,8 @@
 // Wraps a paragraph to a width in columns.
 //
-// A letter here is any character that takes up room, including a space. The breaks are chosen from
-// the letters alone, and then each letter gets its accents back. So an accent can't move a break,
-// or be parted from its letter.
+// A letter here is any character that takes up room, including a space. Where lines wrap is chosen
+// from the letters alone, and then each letter gets its accents back. So an accent can't change
+// that, or be parted from its letter.
 part proofs/wrapping
 
 import unicode
@@ -62,7 +62,7 @@ pub fn wrap(text: Str, width: Width) -> List<Text> {
   // The number of lines depends only on the characters that take up a column.
   claim result.size == line_spans(letters_of(text), width).size
 
-  // Each line is the text between two breaks, with its accents on.
+  // Each line is the text of one span, with its accents on.
   claim every i, span in line_spans(letters_of(text), width) {
     chars_of(result[i]) == joined(glyphs(chars_of(text))[span.start..span.end])
   }

@@ -33,7 +33,7 @@ type SmallWidth = Int where 2 <= it <= 9
 fn typed(keys: [Key]) -> Text { keys.map(key => key.text).join("") }
 fn without_accents(text: Str) -> Text { text.replace("\u{301}", "").replace("\u{323}", "") }
 
-test "accents never move a break" (keys: List<Key>, width: SmallWidth) {
+test "accents never change where a line wraps" (keys: List<Key>, width: SmallWidth) {
   text = typed(keys)
   expect wrap(text, width).map(line => without_accents(line)) == wrap(without_accents(text), width)
 }

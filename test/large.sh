@@ -9,7 +9,7 @@ files = {
     "series": scene * 20_000,
     "days": "day,allowance,scenes\n" + days,
     "acts": "INT. A\n===\nRain.\n\n===\n\nWind.\n\n" * 20_000,
-    "breaks": "INT. A\n\nRain.\n\n" + "===\n\n!\n\n" * 100_000 + "Wind.\n",
+    "page_breaks": "INT. A\n\nRain.\n\n" + "===\n\n!\n\n" * 100_000 + "Wind.\n",
     "numbers": "".join(f"{n}A. INT. A\n\n#tag\n\nEXT/INT B\n\n" for n in range(10_000)),
     "digits": "9" * 1_000_000 + " INT. A\n\n" + "9" * 60 * 20_000,
     "word": "INT. A\n\n" + "x" * 60 * 20_000,
@@ -29,10 +29,10 @@ timeout 60 "$PROGRAM" series days > out
 grep -q '^Total  *[0-9]*  *2500  *5000  *+2500$' out
 grep -qx 'Days over their allowance: 0 of 10000.' out
 
-# Each scene here has two pages, and the run of breaks with nothing printed in it is one break.
+# Each scene here has two pages, and page breaks with nothing printed between them are one.
 timeout 60 "$PROGRAM" acts --pages > out
 test "$(grep -c -e '- page [0-9]* -' out)" = 40000
-timeout 60 "$PROGRAM" breaks --pages > out
+timeout 60 "$PROGRAM" page_breaks --pages > out
 test "$(grep -c -e '- page [0-9]* -' out)" = 2
 
 timeout 60 "$PROGRAM" numbers > out
