@@ -1,7 +1,8 @@
-// Draws whole scripts at random. Each is kept as the parts that it's typed from, so that a test
-// knows what should be printed without asking the parser or the galley.
+// Draws scripts, blocks and schedules at random. A script is kept as the parts that it's typed
+// from, so that a test knows what should be printed without asking the parser or the galley.
 import random { Rng }
 import unicode
+import ./model
 
 // A letter with its accents, and the room that it takes, which is written here by hand.
 pub data Letter { text: Text, columns: Int = 1 }
@@ -329,4 +330,64 @@ pub fn commented(edit rng: Rng, line: Str) -> (Text, Int) {
 
   if rng.chance(0.2) { out.add(comment(edit rng)) }
   (out, line_breaks_before else panic("a blank line with a comment in it isn't blank"))
+}
+
+const title_keys: List<Text> = [
+  "Title", "Episode", "Series", "Credit", "Author", "Authors", "Source", "Draft date", "Contact",
+]
+
+pub fn title_page(edit rng: Rng) -> Text {
+  var text = ""
+  for key in rng.sample(title_keys, rng.between(1, 4)) {
+    text.add(one_of(edit rng, [key, key.upper_ascii(), key.lower_ascii()]))
+    text.add(one_of(edit rng, [": 4\n", ":Eko\n", ":\n  EST. 1962\nBlue pages\n"]))
+  }
+
+  text
+}
+
+// `text` is what its file holds, which is a title page and then the script.
+pub data Episode { number: Int, script: Drawn, file: Text, text: Text }
+
+// A few episodes, in order of number, whose scene numbers are likely to clash.
+pub fn block(edit rng: Rng) -> List<Episode> {
+  var episodes = List<Episode>()
+  for number in rng.sample([0, 1, 2, 9, 10, 11, 100, 9999], rng.between(1, 3)).sorted() {
+    drawn = if rng.chance(0.5) { script(edit rng) } else { script_with_page_breaks(edit rng) }
+    file = "{number}{one_of(edit rng, [".fountain", "csv", ".csv.txt"])}"
+    title = one_of(edit rng, ["Episode: ", "Title: Eko\nEPISODE:", "Series: 7\nepisode:  "])
+      + number.zero_pad(rng.between(1, 4))
+      + one_of(edit rng, ["", " 2", " - The Key\nDraft date: 4"])
+    text = pasted(edit rng, "{title}\n\n") + drawn.fountain()
+    episodes.push(Episode { number, script: drawn, file, text })
+  }
+
+  episodes
+}
+
+// Each allowance is within an eighth of the day's old or new total, where a verdict changes.
+pub fn shoot(edit rng: Rng, lengths: [model.Length]) -> List<model.Day> {
+  var days = List<model.Day>()
+  for number in 1..=rng.between(1, 4) {
+    scenes = rng.sample(List.filled_by(lengths.size, scene => scene), rng.below(lengths.size + 1))
+    is_by_estimate = rng.chance(0.5)
+    total =
+      scenes.sum(scene => if is_by_estimate { lengths[scene].before } else { lengths[scene].now })
+    name = if rng.chance(0.5) { "Ọjọ\u{301} {number}" } else { "Day {number}" }
+    days.push(model.Day { name, allowance: max(0, total + rng.below(3) - 1), scenes })
+  }
+
+  days
+}
+
+// `names` has each scene as the schedule spells it.
+pub fn schedule(edit rng: Rng, days: [model.Day], names: [Text]) -> Text {
+  var csv = "day,allowance,scenes\n"
+  for day in days {
+    allowance = if rng.chance(0.5) { model.in_pages(day.allowance) } else { "{day.allowance}/8" }
+    numbers = day.scenes.map(scene => names[scene].lower_ascii())
+    csv.add("{day.name},{allowance},\"{numbers.join(if rng.chance(0.5) { " " } else { ", " })}\"\n")
+  }
+
+  csv
 }

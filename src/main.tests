@@ -269,12 +269,22 @@ fn pages_in(stdout: Str) -> List<List<Text>> {
   found
 }
 
-// `text` is one way to type the script.
+// In these, `text` is one way to type the script.
 fn expect_pages_of(script: drawn.Drawn, text: Str) {
   write_file("drawn", text)
   outcome = run_command("drawn --pages")
   expect outcome.exit_code == 0 and outcome.stderr == ""
   expect pages_in(outcome.stdout) == model.pages(script).map(rows => rows.map(row => row.text))
+}
+
+fn expect_report_of(script: drawn.Drawn, text: Str) {
+  write_file("drawn", text)
+  expect run_command("drawn") == CommandResult { stdout: model.scene_report(script) }
+}
+
+fn expect_pages_and_report_of(script: drawn.Drawn, text: Str) {
+  expect_pages_of(script, text)
+  expect_report_of(script, text)
 }
 
 test "a drawn script's pages are printed as the model lays them out" (seed: u64) with scenarios {
@@ -327,10 +337,7 @@ test "a comment changes nothing, wherever it is and however it's broken" (seed: 
     text.add(if is_between_lines and rng.chance(0.2) { cut } else { "\n" })
   }
 
-  with_tool(() => {
-    expect_pages_of(script, text)
-    expect run_command("drawn") == CommandResult { stdout: model.scene_report(script) }
-  })
+  with_tool(() => expect_pages_and_report_of(script, text))
 }
 
 test "a refusal names the line where the text around a comment starts" (seed: u64) with scenarios {
@@ -382,10 +389,7 @@ test "the same scenes are found with no blank lines around headings" (seed: u64)
     text.add(if script.needs_blank_above(at) { "\n{lines}" } else { lines.trim_prefix("!") })
   }
 
-  with_tool(() => {
-    expect_pages_of(script, text)
-    expect run_command("drawn") == CommandResult { stdout: model.scene_report(script) }
-  })
+  with_tool(() => expect_pages_and_report_of(script, text))
 }
 
 test "a doubtful line is refused wherever it could start a scene" (seed: u64) with scenarios {
@@ -400,19 +404,10 @@ test "a doubtful line is refused wherever it could start a scene" (seed: u64) wi
   })
 }
 
-const title_keys: List<Text> = [
-  "Title", "Episode", "Series", "Credit", "Author", "Authors", "Source", "Draft date", "Contact",
-]
-
 test "a title page changes nothing, whichever key comes first" (seed: u64) with scenarios {
   var rng = random.new(seed)
   script = drawn.script(edit rng)
-  var title_page = ""
-  for key in rng.sample(title_keys, rng.between(1, 4)) {
-    title_page.add(drawn.one_of(edit rng, [key, key.upper_ascii(), key.lower_ascii()]))
-    title_page.add(drawn.one_of(edit rng, [": 4\n", ":Eko\n", ":\n  EST. 1962\nBlue pages\n"]))
-  }
-
+  title_page = drawn.title_page(edit rng)
   with_tool(() => expect_pages_of(script, "{title_page}\n{script.fountain()}"))
 }
 
@@ -420,10 +415,7 @@ test "a script is measured as it looks, whatever was pasted into it" (seed: u64)
   var rng = random.new(seed)
   script = drawn.script(edit rng)
   text = drawn.pasted(edit rng, script.fountain())
-  with_tool(() => {
-    expect_pages_of(script, text)
-    expect run_command("drawn") == CommandResult { stdout: model.scene_report(script) }
-  })
+  with_tool(() => expect_pages_and_report_of(script, text))
 }
 
 test "a script is the same whether its lines end in LF, CRLF or CR" (seed: u64) with scenarios {
@@ -437,8 +429,7 @@ test "a script is the same whether its lines end in LF, CRLF or CR" (seed: u64) 
 
   with_tool(() => {
     for line_end in ["\n", "\r\n", "\r"] {
-      expect_pages_of(script, text.replace("\n", line_end))
-      expect run_command("drawn") == CommandResult { stdout: model.scene_report(script) }
+      expect_pages_and_report_of(script, text.replace("\n", line_end))
     }
   })
 }
@@ -447,44 +438,14 @@ test "a drawn script with page breaks has the model's pages and lengths" (seed: 
     with scenarios {
   var rng = random.new(seed)
   script = drawn.script_with_page_breaks(edit rng)
-  with_tool(() => {
-    expect_pages_of(script, script.fountain())
-    expect run_command("drawn") == CommandResult { stdout: model.scene_report(script) }
-  })
-}
-
-// Each allowance is within an eighth of the day's old or new total, where a verdict changes.
-fn drawn_days(edit rng: random.Rng, lengths: [model.Length]) -> List<model.Day> {
-  var days = List<model.Day>()
-  for number in 1..=rng.between(1, 4) {
-    scenes = rng.sample(List.filled_by(lengths.size, scene => scene), rng.below(lengths.size + 1))
-    is_by_estimate = rng.chance(0.5)
-    total =
-      scenes.sum(scene => if is_by_estimate { lengths[scene].before } else { lengths[scene].now })
-    name = if rng.chance(0.5) { "Ọjọ\u{301} {number}" } else { "Day {number}" }
-    days.push(model.Day { name, allowance: max(0, total + rng.below(3) - 1), scenes })
-  }
-
-  days
-}
-
-// `names` has each scene as the schedule spells it.
-fn typed_days(edit rng: random.Rng, shoot: [model.Day], names: [Text]) -> Text {
-  var csv = "day,allowance,scenes\n"
-  for day in shoot {
-    allowance = if rng.chance(0.5) { model.in_pages(day.allowance) } else { "{day.allowance}/8" }
-    numbers = day.scenes.map(scene => names[scene].lower_ascii())
-    csv.add("{day.name},{allowance},\"{numbers.join(if rng.chance(0.5) { " " } else { ", " })}\"\n")
-  }
-
-  csv
+  with_tool(() => expect_pages_and_report_of(script, script.fountain()))
 }
 
 test "a drawn shoot's totals, verdicts and exit code are the model's" (seed: u64) with scenarios {
   var rng = random.new(seed)
   script = drawn.script(edit rng)
-  shoot = drawn_days(edit rng, model.lengths(script))
-  csv = typed_days(edit rng, shoot, script.numbers)
+  shoot = drawn.shoot(edit rng, model.lengths(script))
+  csv = drawn.schedule(edit rng, shoot, script.numbers)
   scene_table = model.scene_report(script)
   (day_table, exit_code) = model.day_report(model.lengths(script), shoot)
   with_tool(() => {
@@ -741,31 +702,16 @@ test "a scene is never taken from another episode" with scenarios {
   })
 }
 
-// Writes a few drawn scripts, whose scene numbers are likely to clash. Returns their files, and the
-// model's episodes, in order of number.
-fn write_drawn_block(edit rng: random.Rng) -> (List<Text>, List<model.Episode>) {
-  var files = List<Text>(), block = List<model.Episode>()
-  for number in rng.sample([0, 1, 2, 9, 10, 11, 100, 9999], rng.between(1, 3)).sorted() {
-    script = if rng.chance(0.5) {
-      drawn.script(edit rng)
-    } else {
-      drawn.script_with_page_breaks(edit rng)
-    }
+// Returns the files that it wrote, and the model's episodes.
+fn write_block(block: [drawn.Episode]) -> (List<Text>, List<model.Episode>) {
+  for episode in block { write_file(episode.file, episode.text) }
+  modeled = block.map(episode => model.Episode {
+    number: episode.number,
+    pages: model.pages(episode.script),
+    lengths: model.lengths(episode.script),
+  })
 
-    file = "{number}{drawn.one_of(edit rng, [".fountain", "csv", ".csv.txt"])}"
-    title_page = drawn.one_of(edit rng, [
-      "Episode: ",
-      "Title: Eko\nEPISODE:",
-      "Series: 7\nepisode:  ",
-    ])
-      + number.zero_pad(rng.between(1, 4))
-      + drawn.one_of(edit rng, ["", " 2", " - The Key\nDraft date: 4"])
-    write_file(file, drawn.pasted(edit rng, "{title_page}\n\n") + script.fountain())
-    files.push(file)
-    block.push(model.Episode { number, pages: model.pages(script), lengths: model.lengths(script) })
-  }
-
-  (files, block)
+  (block.map(episode => episode.file), modeled)
 }
 
 fn run_shuffled(edit rng: random.Rng, take arguments: List<Text>) -> CommandResult {
@@ -776,7 +722,7 @@ fn run_shuffled(edit rng: random.Rng, take arguments: List<Text>) -> CommandResu
 test "each drawn episode has the pages and lengths that it has alone" (seed: u64) with scenarios {
   var rng = random.new(seed)
   with_tool(() => {
-    (files, block) = write_drawn_block(edit rng)
+    (files, block) = write_block(drawn.block(edit rng))
     stdout = "{model.scene_table(model.block_lengths(block))}\n{model.episode_table(block, [])}"
     expect run_shuffled(edit rng, files + ["--block"]) == CommandResult { stdout }
     expect run_shuffled(edit rng, files + ["--block", "--pages"])
@@ -787,9 +733,9 @@ test "each drawn episode has the pages and lengths that it has alone" (seed: u64
 test "a drawn block's days, statuses and exit code are the model's" (seed: u64) with scenarios {
   var rng = random.new(seed)
   with_tool(() => {
-    (files, block) = write_drawn_block(edit rng)
+    (files, block) = write_block(drawn.block(edit rng))
     measured = model.block_lengths(block)
-    var shoot = drawn_days(edit rng, measured), names = List<Text>()
+    var shoot = drawn.shoot(edit rng, measured), names = List<Text>()
     rng.shuffle(edit shoot)
     for episode in block {
       for length in episode.lengths {
@@ -798,7 +744,7 @@ test "a drawn block's days, statuses and exit code are the model's" (seed: u64) 
     }
 
     file = drawn.one_of(edit rng, ["days.csv", "DAYS.Csv", ".csv"])
-    write_file(file, typed_days(edit rng, shoot, names))
+    write_file(file, drawn.schedule(edit rng, shoot, names))
     (day_table, exit_code) = model.day_report(measured, shoot)
     stdout = "{model.scene_table(measured)}\n{model.episode_table(block, shoot)}\n{day_table}"
     expect run_shuffled(edit rng, files + ["--block", file]) == CommandResult { exit_code, stdout }
