@@ -1,34 +1,51 @@
 // These tests run the real main, and the real Python, on a simulated machine.
 import random
 import server/scenarios { CommandResult, run_command, start_command, write_file }
+import ./command/samples { bank_queue, episode, exchange, long_wait, scene_report, two_acts }
 import ./drawn
 import ./model
 
-// Scene 1 is a quick exchange, which has many lines and few bytes. Scene 2 is the opposite.
-fn episode() -> Text {
-  "INT. BUKA - DAY\n\n"
-    + "ADE\nNo.\n\nBOLA\nYes.\n\n".repeat(9)
-    + "EXT. Ọ̀YỌ́ ROAD - NIGHT\n\n"
-    + "Ọ̀ṣọ́ ".repeat(60)
-    + "\n\nINT. CAR - NIGHT\n\nRain.\n"
-}
-
-fn with_tool(scene: fn()) {
+// Runs the scene on a machine that has the tool, and the sample script as the file "episode".
+pub fn with_tool(scene: fn()) {
   scenarios.run(main, autostart: false, files: [("episode", episode().bytes)], scene)
 }
 
-fn refusal(message: Str) -> CommandResult {
+pub fn refusal(message: Str) -> CommandResult {
   CommandResult { exit_code: 2, stderr: "eighths: {message}\n" }
 }
 
-const scene_report = """
-  Scene  Lines  Old    New  Change  Heading
-  1         55  1/8      1    +7/8  INT. BUKA - DAY
-  2          6  6/8    1/8    -5/8  EXT. Ọ̀YỌ́ ROAD - NIGHT
-  3          4  1/8    1/8       0  INT. CAR - NIGHT
-  Total     65    1  1 2/8    +2/8
+// The rows of each page that --pages printed.
+pub fn pages_in(stdout: Str) -> List<List<Text>> {
+  var found = List<List<Text>>()
+  for line in stdout.lines() {
+    if line.trim_chars("-") == " page {found.size + 1} " {
+      if not found.is_empty() { expect found[found.size - 1].pop() == "" }
+      found.push([])
+    } else {
+      found[found.size - 1].push(line)
+    }
+  }
 
-  """
+  found
+}
+
+// In these, `text` is one way to type the script.
+pub fn expect_pages_of(script: drawn.Drawn, text: Str) {
+  write_file("drawn", text)
+  outcome = run_command("drawn --pages")
+  expect outcome.exit_code == 0 and outcome.stderr == ""
+  expect pages_in(outcome.stdout) == model.pages(script).map(rows => rows.map(row => row.text))
+}
+
+pub fn expect_report_of(script: drawn.Drawn, text: Str) {
+  write_file("drawn", text)
+  expect run_command("drawn") == CommandResult { stdout: model.scene_report(script) }
+}
+
+pub fn expect_pages_and_report_of(script: drawn.Drawn, text: Str) {
+  expect_pages_of(script, text)
+  expect_report_of(script, text)
+}
 
 test "each scene's length is compared with its old estimate" with scenarios {
   with_tool(() => {
@@ -254,39 +271,6 @@ test "a title page that starts with Episode: isn't printed" with scenarios {
   })
 }
 
-// The rows of each page that --pages printed.
-fn pages_in(stdout: Str) -> List<List<Text>> {
-  var found = List<List<Text>>()
-  for line in stdout.lines() {
-    if line.trim_chars("-") == " page {found.size + 1} " {
-      if not found.is_empty() { expect found[found.size - 1].pop() == "" }
-      found.push([])
-    } else {
-      found[found.size - 1].push(line)
-    }
-  }
-
-  found
-}
-
-// In these, `text` is one way to type the script.
-fn expect_pages_of(script: drawn.Drawn, text: Str) {
-  write_file("drawn", text)
-  outcome = run_command("drawn --pages")
-  expect outcome.exit_code == 0 and outcome.stderr == ""
-  expect pages_in(outcome.stdout) == model.pages(script).map(rows => rows.map(row => row.text))
-}
-
-fn expect_report_of(script: drawn.Drawn, text: Str) {
-  write_file("drawn", text)
-  expect run_command("drawn") == CommandResult { stdout: model.scene_report(script) }
-}
-
-fn expect_pages_and_report_of(script: drawn.Drawn, text: Str) {
-  expect_pages_of(script, text)
-  expect_report_of(script, text)
-}
-
 test "a drawn script's pages are printed as the model lays them out" (seed: u64) with scenarios {
   var rng = random.new(seed)
   script = drawn.script(edit rng)
@@ -492,8 +476,6 @@ test "a careless script's scenes count just the printed rows" (scraps: Scraps) w
     expect total.words().get(1) == "{pages_in(printed.stdout).sum(rows => rows.size)}"
   })
 }
-
-const exchange = "ADÉ\nWhere?\n\nBỌ́LÁ\nYaba.\n\nADÉ\nNo.\n\n"
 
 fn write_shop(path: Str, title_page: Str) {
   write_file(path, "{title_page}\n\nINT. SHOP - DAY\n\nShe waits.\n")
@@ -751,35 +733,6 @@ test "a drawn block's days, statuses and exit code are the model's" (seed: u64) 
   })
 }
 
-const two_acts = """
-  Title: Balogun Market
-  Episode: 4
-
-  INT. STALL - DAY
-
-  The cash box is empty.
-
-  ỌLÁDÚNNÍ
-  Who locked up?
-
-  ===
-
-  # Act two
-
-  EXT. ROAD - DAY
-
-  Rain.
-
-  ADÉ
-  Me, Ma.
-
-  ỌLÁDÚNNÍ
-  When?
-
-  She waits.
-
-  """
-
 test "an act starts on a fresh page" with scenarios {
   with_tool(() => {
     write_file("ep.fountain", two_acts)
@@ -906,10 +859,6 @@ test "other lines of = don't end a page" with scenarios {
       """
     expect run_command("ep.fountain --pages") == CommandResult { stdout }
   })
-}
-
-fn bank_queue(customers: Size) -> Text {
-  "INT. BANK - DAY\n\n" + List.filled_by(customers, at => "Customer {at + 1} waits.\n").join("")
 }
 
 test "a page break where a page ends anyway adds no page" with scenarios {
@@ -1214,11 +1163,6 @@ test "a speech that runs over a page resumes under its name, at a parenthetical"
         """
     expect run_command("ep.fountain --pages") == CommandResult { stdout }
   })
-}
-
-// One scene, whose speech runs over the first page.
-fn long_wait() -> Text {
-  "{bank_queue(47)}\nBỌ́LÁ (V.O.)\nOne.\nTwo.\nThree.\n(sighs)\nFour.\nFive.\n\nCUT TO:\n"
 }
 
 test "a heading and a name go to the next page with their first words" with scenarios {
