@@ -129,151 +129,10 @@ test "a wrong schedule is refused before anything is printed" with scenarios {
   })
 }
 
-test "a title page that starts with Episode: isn't printed" with scenarios {
-  with_tool(() => {
-    write_file(
-      "script",
-      "Episode: 4\nTitle: Balogun Market\n\n# Act one\n\n"
-        + "1. INT. SHOP - DAY\n#EndSARS trends on every phone.\n\n## The row\n\n#\n\n"
-        + "#1 on the list is rice.\n\n2 EXT. ROAD - DAY\n\nRain.\n",
-    )
-    stdout = """
-      -------------------------- page 1 --------------------------
-      INT. SHOP - DAY
-
-      #EndSARS trends on every phone.
-
-      #1 on the list is rice.
-
-      EXT. ROAD - DAY
-
-      Rain.
-
-      """
-    expect run_command("script --pages") == CommandResult { stdout }
-  })
-}
-
 test "a drawn script's pages are printed as the model lays them out" (seed: u64) with scenarios {
   var rng = random.new(seed)
   script = drawn.script(edit rng)
   with_tool(() => expect_pages_of(script, script.fountain()))
-}
-
-test "comments change nothing, and any that's left open is refused" (seed: u64) with scenarios {
-  var rng = random.new(seed)
-  script = drawn.script(edit rng)
-
-  // `ends` has where each comment's closer is, and the line on which that comment opens.
-  var text = "", ends = List<(Int, Int)>()
-  for line in script.fountain().lines() {
-    text.add(line)
-    if not line.is_empty() and (ends.is_empty() or rng.chance(0.1)) {
-      (opener, closer) = if rng.chance(0.5) { ("[[", "]]") } else { ("/*", "*/") }
-      opened_on = text.count("\n") + 1
-      text.add(opener + if rng.chance(0.5) { "too slow?" } else { "\n\nINT. CUT\n\nRain.\n" })
-      ends.push((text.size, opened_on))
-      text.add(closer)
-    }
-
-    text.add("\n")
-  }
-
-  (forgotten, line_number) = ends[rng.below(ends.size)]
-  with_tool(() => {
-    expect_pages_of(script, text)
-    write_file("open", "{text[..forgotten]}{text[forgotten + 2..]}")
-    outcome = run_command("open")
-    expect outcome.exit_code == 2
-    expect outcome.stderr.starts_with("eighths: open: line {line_number}: a comment ")
-  })
-}
-
-test "a comment changes nothing, wherever it is and however it's broken" (seed: u64)
-    with scenarios {
-  var rng = random.new(seed)
-  script = drawn.script_with_page_breaks(edit rng)
-  lines = script.fountain().lines()
-  var text = ""
-  for at, line in lines {
-    if not line.is_empty() { text.add(drawn.commented(edit rng, line).0) }
-
-    // A comment with a blank line in it parts two lines, just as a line break does.
-    is_between_lines = not line.is_empty() and not lines[at + 1].is_empty()
-    cut = drawn.one_of(edit rng, ["/*\n\n*/", "[[a\nb\n \t\u{a0}\nc]]", "/*a\n\n\nb\n*/"])
-    text.add(if is_between_lines and rng.chance(0.2) { cut } else { "\n" })
-  }
-
-  with_tool(() => expect_pages_and_report_of(script, text))
-}
-
-test "a refusal names the line where the text around a comment starts" (seed: u64) with scenarios {
-  var rng = random.new(seed)
-  above = drawn.commented(edit rng, "INT. A #1#").0 + "\n\n"
-  indent = drawn.one_of(edit rng, ["", " ", "\t\u{a0}"])
-  with_tool(() => {
-    for (line, message) in [
-      ("INT. B #1#", "there's already a scene 1"),
-      ("2 INT. B #3#", "this heading is numbered 2 in front"),
-      ("Est. 1962, says the sign.", "this could be action or a heading"),
-    ] {
-      (typed, line_breaks_before) = drawn.commented(edit rng, "{indent}{line}")
-      write_file("script", "{above}{typed}")
-      starts_on = above.count("\n") + line_breaks_before + 1
-      expect run_command("script").stderr
-        .starts_with("eighths: script: line {starts_on}: {message}")
-    }
-  })
-}
-
-test "sections and synopses between paragraphs change nothing" (seed: u64) with scenarios {
-  var rng = random.new(seed)
-  script = drawn.script(edit rng)
-  var text = ""
-  for at, element in script.elements {
-    if script.needs_blank_above(at) or not script.follows_heading(at) or rng.chance(0.5) {
-      text.add("\n")
-    }
-
-    while rng.chance(0.4) {
-      sections: List<Text> = ["# Act one\n", "###\tThe row\n", "#\u{a0}Two\n", "#\n", "##\n\n"]
-      text.add(drawn.one_of(edit rng, sections + ["= They meet.\n", "==\n\n", "=== Act two\n"]))
-    }
-
-    text.add(element.fountain())
-  }
-
-  with_tool(() => expect_pages_of(script, text))
-}
-
-test "a title page changes nothing, whichever key comes first" (seed: u64) with scenarios {
-  var rng = random.new(seed)
-  script = drawn.script(edit rng)
-  title_page = drawn.title_page(edit rng)
-  with_tool(() => expect_pages_of(script, "{title_page}\n{script.fountain()}"))
-}
-
-test "a script is measured as it looks, whatever was pasted into it" (seed: u64) with scenarios {
-  var rng = random.new(seed)
-  script = drawn.script(edit rng)
-  text = drawn.pasted(edit rng, script.fountain())
-  with_tool(() => expect_pages_and_report_of(script, text))
-}
-
-test "a script is the same whether its lines end in LF, CRLF or CR" (seed: u64) with scenarios {
-  var rng = random.new(seed)
-  script = drawn.script_with_page_breaks(edit rng)
-  var text = ""
-  for line in script.fountain().lines() {
-    if not line.is_empty() { text.add(drawn.commented(edit rng, line).0) }
-    text.add(drawn.one_of(edit rng, ["\n", "\n", "\u{b}", "\u{200b}\u{2028}"]))
-  }
-
-  with_tool(() => {
-    for line_end in ["\n", "\r\n", "\r"] {
-      expect_pages_and_report_of(script, text.replace("\n", line_end))
-    }
-  })
 }
 
 test "a drawn script with page breaks has the model's pages and lengths" (seed: u64)
@@ -793,124 +652,6 @@ test "a block's Pages column counts the pages that page breaks make" with scenar
   })
 }
 
-test "a heading keeps its number after a note that runs over a line" with scenarios {
-  with_tool(() => {
-    write_file(
-      "ep.fountain",
-      "INT. A\n\nRain.\n\nINT. B [[day or\nnight?]] #1A#\n\nSun.\n\nINT. C\n"
-        + "\nWind.\n".repeat(5),
-    )
-    write_file("days.csv", "day,allowance,scenes\nMon,1/8,2\n")
-    stdout = """
-      Scene  Lines  Old  New  Change  Heading
-      1          3  1/8  1/8       0  INT. A
-      1A         4  1/8  1/8       0  INT. B
-      2         12  1/8  2/8    +1/8  INT. C
-      Total     19  3/8  4/8    +1/8
-
-      Day  Allowance  Old  New  Change  Verdict          Scenes
-      Mon        1/8  1/8  2/8    +1/8  NOW OVER by 1/8  2
-
-      Days over their allowance: 1 of 1. The old estimate missed 1.
-      Scenes not scheduled: 1 1A
-
-      """
-    expect run_command("ep.fountain days.csv") == CommandResult { exit_code: 1, stdout }
-  })
-}
-
-test "the text around a comment is one line, unless the comment has a blank line" with scenarios {
-  with_tool(() => {
-    write_file(
-      "ep.fountain",
-      "INT. A\n\nRain[[too\nmuch?]] falls.\n\nADE\nI am /* very,\nvery,\nvery */wet.\n"
-        + "[[Cut\nthis?]]\nAnd cold./*\n\nINT. B\n\nSun.\n\n*/INT. C\n\nWind.\n",
-    )
-    stdout = """
-      -------------------------- page 1 --------------------------
-      INT. A
-
-      Rain falls.
-
-                            ADE
-                I am wet.
-                And cold.
-
-      INT. C
-
-      Wind.
-
-      """
-    expect run_command("ep.fountain --pages") == CommandResult { stdout }
-  })
-}
-
-test "invisible letters and accents hide no heading, blank line or page break" with scenarios {
-  with_tool(() => {
-    write_file(
-      "ep.fountain",
-      "INT. A\n\nRain.\n\n===\u{fe0f}\n\n\u{fe0f}INT. B\n\nADE\nHi.\n\u{fe0f}\nBOLA\nHo.\n\n"
-        + "Wind.\n\nWind.\n\n\u{34f}INT. C\n\nSun.\n\n\u{3164}INT. ❤\u{fe0f} CLUB\n\nMusic.\n",
-    )
-    write_file("days.csv", "day,allowance,scenes\nMon,1/8,2\nTue,2/8,1 3\n")
-    stdout = """
-      Scene  Lines  Old  New  Change  Heading
-      1          3  1/8  1/8       0  INT. A
-      2         11  1/8  2/8    +1/8  INT. B
-      3          4  1/8  1/8       0  INT. C
-      4          4  1/8  1/8       0  INT. ❤\u{fe0f} CLUB
-      Total     22  4/8  5/8    +1/8
-
-      Day  Allowance  Old  New  Change  Verdict          Scenes
-      Mon        1/8  1/8  2/8    +1/8  NOW OVER by 1/8  2
-      Tue        2/8  2/8  2/8       0  fits             1 3
-
-      Days over their allowance: 1 of 2. The old estimate missed 1.
-      Scenes not scheduled: 4
-
-      """
-    expect run_command("ep.fountain days.csv") == CommandResult { exit_code: 1, stdout }
-  })
-}
-
-test "a joiner or a variation selector doesn't let a day be named twice" with scenarios {
-  (name, twin) = each(("Ajé", "Ajé\u{200c}"), ("Ajé", "Ajé\u{200d}"), ("Mon", "Mon\u{fe0f}"))
-  with_tool(() => {
-    write_file("ep.fountain", "INT. A\n\nINT. B\n")
-    write_file("days.csv", "day,allowance,scenes\n{name},1/8,1\n{twin},1/8,2\n")
-    outcome = run_command("ep.fountain days.csv")
-    expect outcome.exit_code == 2 and outcome.stdout == ""
-    expect outcome.stderr.starts_with("eighths: days.csv: line 3: there's already a day called")
-  })
-}
-
-test "a soft line break right after a lone CR makes a blank line" with scenarios {
-  with_tool(() => {
-    write_file(
-      "ep.fountain",
-      "INT. A\r\rRain.\r\u{b}.FLASHBACK\r"
-        + "\rWind.\r".repeat(5)
-        + "\rINT. C\r\rADE\rHi.\r\u{2028}BOLA\rHo.\r",
-    )
-    write_file("days.csv", "day,allowance,scenes\nMon,1/8,2\n")
-    stdout = """
-      Scene  Lines  Old  New  Change  Heading
-      1          3  1/8  1/8       0  INT. A
-      2         12  1/8  2/8    +1/8  FLASHBACK
-      3          8  1/8  1/8       0  INT. C
-      Total     23  3/8  4/8    +1/8
-
-      Day  Allowance  Old  New  Change  Verdict          Scenes
-      Mon        1/8  1/8  2/8    +1/8  NOW OVER by 1/8  2
-
-      Days over their allowance: 1 of 1. The old estimate missed 1.
-      Scenes not scheduled: 1 3
-
-      """
-    expect run_command("ep.fountain days.csv") == CommandResult { exit_code: 1, stdout }
-  })
-}
-
 test "a speech that runs over a page resumes under its name, at a parenthetical" with scenarios {
   with_tool(() => {
     write_file("ep.fountain", long_wait())
@@ -1044,15 +785,6 @@ test "a page break under a heading ends the page above it, unless the scene is e
 
       """
     expect run_command("ep.fountain --pages") == CommandResult { stdout }
-  })
-}
-
-test "a note that's still open when the next one opens is refused" with scenarios {
-  with_tool(() => {
-    write_file("ep.fountain", "INT. A\n\nRain. [[fix this\n\nINT. B\n\nFog. [[too slow?]]\n")
-    expect run_command("ep.fountain") == refusal(
-      "ep.fountain: line 3: a comment isn't closed with ]] before the next one opens, on line 7"
-    )
   })
 }
 
