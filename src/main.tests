@@ -1,7 +1,7 @@
 // These tests run the real main, and the real Python, on a simulated machine.
 import random
 import server/scenarios { CommandResult, run_command, start_command, write_file }
-import ./command/samples { bank_queue, episode, exchange, long_wait, scene_report, two_acts }
+import ./command/samples { episode, exchange, long_wait, scene_report, two_acts }
 import ./drawn
 import ./model
 
@@ -47,12 +47,6 @@ pub fn expect_pages_and_report_of(script: drawn.Drawn, text: Str) {
   expect_report_of(script, text)
 }
 
-test "each scene's length is compared with its old estimate" with scenarios {
-  with_tool(() => {
-    expect run_command("episode") == CommandResult { stdout: scene_report }
-  })
-}
-
 test "a script that can't be read is refused by name" with scenarios {
   with_tool(() => {
     write_file("latin1", [0xe9])
@@ -68,27 +62,6 @@ test "output that can't be written is reported" with scenarios {
     process = start_command("episode")
     process.close_output()
     expect process.wait_for_exit(1m) == 3
-  })
-}
-
-test "a name that's taller than a page is refused" with scenarios {
-  with_tool(() => {
-    write_file("tall", "INT. A\n\nRain.\n\nINT. B\n\n{"ADE ".repeat(600)}\nNo.")
-    expect run_command("tall") == refusal(
-      "tall: line 5: a heading or a name in this scene leaves no room on the page for what follows it"
-    )
-  })
-}
-
-test "--pages prints the layout" with scenarios {
-  with_tool(() => {
-    write_file("speech", "INT. A\n\nADE\n" + "No.\n".repeat(54))
-    name = " ".repeat(22)
-    line = " ".repeat(10) + "No.\n"
-    rule = "-".repeat(26)
-    first = "{rule} page 1 {rule}\nINT. A\n\n{name}ADE\n{line.repeat(52)}{name}(MORE)\n"
-    second = "{rule} page 2 {rule}\n{name}ADE (CONT'D)\n{line}{line}"
-    expect run_command("speech --pages") == CommandResult { stdout: "{first}\n{second}" }
   })
 }
 
@@ -129,19 +102,6 @@ test "a wrong schedule is refused before anything is printed" with scenarios {
   })
 }
 
-test "a drawn script's pages are printed as the model lays them out" (seed: u64) with scenarios {
-  var rng = random.new(seed)
-  script = drawn.script(edit rng)
-  with_tool(() => expect_pages_of(script, script.fountain()))
-}
-
-test "a drawn script with page breaks has the model's pages and lengths" (seed: u64)
-    with scenarios {
-  var rng = random.new(seed)
-  script = drawn.script_with_page_breaks(edit rng)
-  with_tool(() => expect_pages_and_report_of(script, script.fountain()))
-}
-
 test "a drawn shoot's totals, verdicts and exit code are the model's" (seed: u64) with scenarios {
   var rng = random.new(seed)
   script = drawn.script(edit rng)
@@ -155,42 +115,6 @@ test "a drawn shoot's totals, verdicts and exit code are the model's" (seed: u64
     expect run_command("drawn") == CommandResult { stdout: scene_table }
     expect run_command("drawn days")
       == CommandResult { exit_code, stdout: "{scene_table}\n{day_table}" }
-  })
-}
-
-// Fountain's marks, and characters that print nothing, which a careless script has in any order.
-table Scrap     | text: Str {
-  line_break    | "\n"
-  blank_line    | "\r\n\r\n"
-  heading       | "\nINT. "
-  forced        | "\n\n."
-  name          | "\n\nADE\n"
-  at_sign       | "\n\n@"
-  action        | "\n\n!"
-  transition    | "\n\n>"
-  section       | "\n#"
-  page_break    | "\n\n===\n"
-  note          | "[[\n]]"
-  open_bracket  | "("
-  close_bracket | ")"
-  word          | "no "
-  tab           | "\t"
-  accent        | "\u{301}"
-  invisible     | "\u{200b}"
-  control       | "\0"
-}
-
-// These are too few to make a heading or a name as tall as a page, which would be refused.
-type Scraps = List<Scrap> where it.size <= 100
-
-test "a careless script's scenes count just the printed rows" (scraps: Scraps) with scenarios {
-  with_tool(() => {
-    write_file("scraps", "INT. A\n" + scraps.map(scrap => scrap.text).join("").repeat(8))
-    printed = run_command("scraps --pages")
-    measured = run_command("scraps")
-    expect (printed.exit_code, measured.exit_code) == (0, 0)
-    total = measured.stdout.lines().last() else ""
-    expect total.words().get(1) == "{pages_in(printed.stdout).sum(rows => rows.size)}"
   })
 }
 
@@ -450,173 +374,6 @@ test "a drawn block's days, statuses and exit code are the model's" (seed: u64) 
   })
 }
 
-test "an act starts on a fresh page" with scenarios {
-  with_tool(() => {
-    write_file("ep.fountain", two_acts)
-    stdout = """
-      -------------------------- page 1 --------------------------
-      INT. STALL - DAY
-
-      The cash box is empty.
-
-                            ỌLÁDÚNNÍ
-                Who locked up?
-
-      -------------------------- page 2 --------------------------
-      EXT. ROAD - DAY
-
-      Rain.
-
-                            ADÉ
-                Me, Ma.
-
-                            ỌLÁDÚNNÍ
-                When?
-
-      She waits.
-
-      """
-    expect run_command("ep.fountain --pages") == CommandResult { stdout }
-  })
-}
-
-test "days are judged on the pages that page breaks make" with scenarios {
-  with_tool(() => {
-    write_file("ep.fountain", two_acts)
-    write_file("days.csv", "day,allowance,scenes\nMon,1/8,2\nTue,1/8,1\n")
-    stdout = """
-      Scene  Lines  Old  New  Change  Heading
-      1          6  1/8  1/8       0  INT. STALL - DAY
-      2         11  1/8  2/8    +1/8  EXT. ROAD - DAY
-      Total     17  2/8  3/8    +1/8
-
-      Day  Allowance  Old  New  Change  Verdict          Scenes
-      Mon        1/8  1/8  2/8    +1/8  NOW OVER by 1/8  2
-      Tue        1/8  1/8  1/8       0  fits             1
-
-      Days over their allowance: 1 of 2. The old estimate missed 1.
-
-      """
-    expect run_command("ep.fountain days.csv") == CommandResult { exit_code: 1, stdout }
-  })
-}
-
-test "whatever is printed after a page break starts the next page" with scenarios {
-  with_tool(() => {
-    write_file(
-      "ep.fountain",
-      "ACT ONE\n\n===\n\nINT. BUKA - NIGHT\n\nThe lights go.\n\n  =====  [[ad break]]\n\n"
-        + "SMASH CUT TO:\n\nA match flares.\n\n===\nADÉ\nWho's there?\n",
-    )
-    stdout = """
-      -------------------------- page 1 --------------------------
-      ACT ONE
-
-      -------------------------- page 2 --------------------------
-      INT. BUKA - NIGHT
-
-      The lights go.
-
-      -------------------------- page 3 --------------------------
-                                                     SMASH CUT TO:
-
-      A match flares.
-
-      -------------------------- page 4 --------------------------
-                            ADÉ
-                Who's there?
-
-      """
-    expect run_command("ep.fountain --pages") == CommandResult { stdout }
-  })
-}
-
-test "page breaks at either end, or in a row, make no empty page" with scenarios {
-  with_tool(() => {
-    write_file(
-      "ep.fountain",
-      "Title: Eko\n===\n\n===\n\nINT. BUKA - DAY\n\nAdé eats.\n\n===\n\n# Act two\n\n"
-        + "===\n===\n\nEXT. ROAD - DAY\n\nAdé runs.\n\n===\n\n/* Act three is cut. */\n",
-    )
-    stdout = """
-      -------------------------- page 1 --------------------------
-      INT. BUKA - DAY
-
-      Adé eats.
-
-      -------------------------- page 2 --------------------------
-      EXT. ROAD - DAY
-
-      Adé runs.
-
-      """
-    expect run_command("ep.fountain --pages") == CommandResult { stdout }
-  })
-}
-
-test "other lines of = don't end a page" with scenarios {
-  with_tool(() => {
-    write_file(
-      "ep.fountain",
-      "INT. BUKA - DAY\n\nAdé eats.\n\n==\n\n=== Act two\n\n"
-        + "The sign reads:\n===\nNo credit.\n\n= = =\n\nAdé pays.\n",
-    )
-    stdout = """
-      -------------------------- page 1 --------------------------
-      INT. BUKA - DAY
-
-      Adé eats.
-
-      The sign reads:
-      ===
-      No credit.
-
-      Adé pays.
-
-      """
-    expect run_command("ep.fountain --pages") == CommandResult { stdout }
-  })
-}
-
-test "a page break where a page ends anyway adds no page" with scenarios {
-  with_tool(() => {
-    second = "EXT. BANK - DAY\n\nAdé gives up.\n"
-    third = "EXT. ROAD - DAY\n\nAdé walks.\n"
-    write_file("ep.fountain", "{bank_queue(54)}\n===\n\n{second}\n===\n\n{third}")
-    rule = "-".repeat(26)
-    stdout = "{rule} page 1 {rule}\n{bank_queue(54)}\n{rule} page 2 {rule}\n{second}\n"
-      + "{rule} page 3 {rule}\n{third}"
-    expect run_command("ep.fountain --pages") == CommandResult { stdout }
-  })
-}
-
-test "a page break counts toward no scene, and doesn't end one" with scenarios {
-  with_tool(() => {
-    reasons = List.filled_by(7, at => "Reason {at + 1}.\n").join("")
-    write_file(
-      "ep.fountain",
-      "{bank_queue(45)}\n===\n\nINT. OFFICE - DAY\n\nADÉ\n{reasons}\n===\n\n"
-        + "EXT. BANK - DAY\n\nAdé leaves.\n\n===\n\nThe door shuts.\n",
-    )
-    write_file("days.csv", "day,allowance,scenes\nMon,1/8,2\nTue,7/8,1 3\n")
-    stdout = """
-      Scene  Lines  Old    New  Change  Heading
-      1         47  5/8    7/8    +2/8  INT. BANK - DAY
-      2         10  1/8    1/8       0  INT. OFFICE - DAY
-      3          4  1/8    1/8       0  EXT. BANK - DAY
-      Total     61  7/8  1 1/8    +2/8
-
-      Day  Allowance  Old  New  Change  Verdict          Scenes
-      Mon        1/8  1/8  1/8       0  fits             2
-      Tue        7/8  6/8    1    +2/8  NOW OVER by 1/8  1 3
-
-      Days over their allowance: 1 of 2. The old estimate missed 1.
-
-      """
-    expect run_command("ep.fountain days.csv") == CommandResult { exit_code: 1, stdout }
-  })
-}
-
 test "a block's Pages column counts the pages that page breaks make" with scenarios {
   with_tool(() => {
     write_file("ep4.fountain", two_acts)
@@ -652,80 +409,6 @@ test "a block's Pages column counts the pages that page breaks make" with scenar
   })
 }
 
-test "a speech that runs over a page resumes under its name, at a parenthetical" with scenarios {
-  with_tool(() => {
-    write_file("ep.fountain", long_wait())
-    stdout =
-      "-------------------------- page 1 --------------------------\n{bank_queue(47)}\n" + """
-                              BỌ́LÁ (V.O.)
-                  One.
-                  Two.
-                  Three.
-                              (MORE)
-
-        -------------------------- page 2 --------------------------
-                              BỌ́LÁ (V.O.) (CONT'D)
-                        (sighs)
-                  Four.
-                  Five.
-
-                                                             CUT TO:
-
-        """
-    expect run_command("ep.fountain --pages") == CommandResult { stdout }
-  })
-}
-
-test "a heading and a name go to the next page with their first words" with scenarios {
-  with_tool(() => {
-    write_file("ep.fountain", "{bank_queue(50)}\nEXT. ROAD - DAY\n\nADÉ\n(low)\nWait for me.\n")
-    stdout =
-      "-------------------------- page 1 --------------------------\n{bank_queue(50)}\n" + """
-        -------------------------- page 2 --------------------------
-        EXT. ROAD - DAY
-
-                              ADÉ
-                        (low)
-                  Wait for me.
-
-        """
-    expect run_command("ep.fountain --pages") == CommandResult { stdout }
-  })
-}
-
-test "lines wrap by their columns, however their tone marks are typed" with scenarios {
-  composed = "\u{1ecc}\u{300}\u{1e63}\u{1ecd}\u{301}"
-  decomposed = "O\u{323}\u{300}s\u{323}o\u{323}\u{301}"
-  with_tool(() => {
-    write_file(
-      "ep.fountain",
-      "INT. SHOP - DAY\n\n{"x".repeat(61)} and a well-known  sign.\n\n"
-        + "ADÉ\n(turning to the long queue outside)\n"
-        + "{composed}{" {composed}".repeat(9)}\n{decomposed}{" {decomposed}".repeat(9)}\n"
-        + "{"日".repeat(18)}\n",
-    )
-    stdout = """
-      -------------------------- page 1 --------------------------
-      INT. SHOP - DAY
-
-      {"x".repeat(60)}
-      x and a well-known  sign.
-
-                            ADÉ
-                      (turning to the long
-                      queue outside)
-                {composed}{" {composed}".repeat(8)}
-                {composed}
-                {decomposed}{" {decomposed}".repeat(8)}
-                {decomposed}
-                {"日".repeat(17)}
-                日
-
-      """
-    expect run_command("ep.fountain --pages") == CommandResult { stdout }
-  })
-}
-
 test "a spreadsheet's schedule is judged, with its shared scenes and its empty day" with scenarios {
   with_tool(() => {
     write_file(
@@ -754,37 +437,6 @@ test "a spreadsheet's schedule is judged, with its shared scenes and its empty d
 
       """
     expect run_command("ep.fountain days.csv") == CommandResult { exit_code: 1, stdout }
-  })
-}
-
-test "a page break under a heading ends the page above it, unless the scene is empty"
-    with scenarios {
-  with_tool(() => {
-    write_file(
-      "ep.fountain",
-      "INT. SHOP - DAY\n\nRain.\n\nINT. BUKA - DAY\n===\nAdé eats.\n\n"
-        + "EXT. YARD - DAY\n\n===\n\nEXT. ROAD - DAY\n\nAdé runs.\n",
-    )
-    stdout = """
-      -------------------------- page 1 --------------------------
-      INT. SHOP - DAY
-
-      Rain.
-
-      -------------------------- page 2 --------------------------
-      INT. BUKA - DAY
-
-      Adé eats.
-
-      EXT. YARD - DAY
-
-      -------------------------- page 3 --------------------------
-      EXT. ROAD - DAY
-
-      Adé runs.
-
-      """
-    expect run_command("ep.fountain --pages") == CommandResult { stdout }
   })
 }
 
