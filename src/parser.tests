@@ -2,6 +2,29 @@
 import random
 import ./drawn
 
+fn numbers_in(text: Str) -> List<Text> { read_script(text).scenes.map(scene => scene.number) }
+
+fn paragraphs_in(text: Str) -> List<Paragraph> {
+  read_script("INT. A\n{text}").scenes[0].paragraphs
+}
+
+// What each line was taken for, without its text.
+fn kinds_in(text: Str) -> List<Text> {
+  script = read_script(text) catch e { return [e.message] }
+  var kinds: List<Text> = script.title_page.map(title => "title {title.line}")
+  for scene in script.scenes {
+    kinds.push("scene {scene.number} {scene.line}")
+    kinds += scene.paragraphs.map(paragraph => match paragraph {
+      :action(lines) => "action {lines.size}"
+      :speech(_, lines) => "speech {lines.size}"
+      :transition(lines) => "transition {lines.size}"
+      :page_break => "page break"
+    })
+  }
+
+  kinds
+}
+
 test "each kind of paragraph comes across, with its tone marks" {
   script = read_script("FADE IN:\n\nINT. BUKA #4a#\n\nRain.\n\nỌLÁ\n(low)\nẸ ṣé.\n\nCUT TO:\n")
   expect script.opening == [:action(["FADE IN:"])]
@@ -24,35 +47,7 @@ expect read_script("") fails Problem {
   message: "there's no scene heading, such as INT. KITCHEN - DAY",
 }
 
-expect read_script("INT. A\n[[") fails Problem {
-  message: "line 2: a comment is never closed with ]]",
-}
-
-expect read_script("INT. A #2#\nINT. B #1#\nINT. C") fails Problem {
-  message: "line 3: there's already a scene 2",
-}
-
-test "a note that's left open doesn't run on to the end of the next one" {
-  text = "INT. A\n\nRain. [[fix this\n\nINT. B\n\nFog. [[too slow?]]\n\nINT. C"
-  expect read_script(text) fails Problem {
-    message: "line 3: a comment isn't closed with ]] before the next one opens, on line 7",
-  }
-}
-
-test "a synopsis right under a heading isn't printed, and doesn't hide the speech below it" {
-  script = read_script("INT. A\n= They meet.\nADE\nNo.")
-  expect script.scenes[0].paragraphs == [:speech("ADE", ["No."])]
-}
-
-test "a byte-order mark from joining two files doesn't hide a heading" {
-  act = "\u{feff}INT. A\n\nRain.\n\n"
-  expect read_script(act + act).scenes.size == 2
-}
-
-test "a word processor's soft line break ends a line" {
-  script = read_script("INT. A\n\nADE{each("\u{2028}", "\u{b}")}No.")
-  expect script.scenes[0].paragraphs == [:speech("ADE", ["No."])]
-}
+// Headings and their numbers
 
 test "a heading's two numbers have to be the same, apart from case" {
   front = each("3", "03", "30", "3A")
@@ -68,13 +63,9 @@ test "a heading's two numbers have to be the same, apart from case" {
   }
 }
 
-test "a doubtful line under a heading or inside a paragraph is text" {
-  script = read_script("INT. SHOP\nEST. 1962, says the sign.\n\nThe other sign:\nEST. 1970")
-  expect script.scenes.map(scene => scene.paragraphs)
-    == [[:action(["EST. 1962, says the sign."]), :action(["The other sign:", "EST. 1970"])]]
+expect read_script("INT. A #2#\nINT. B #1#\nINT. C") fails Problem {
+  message: "line 3: there's already a scene 2",
 }
-
-fn numbers_in(text: Str) -> List<Text> { read_script(text).scenes.map(scene => scene.number) }
 
 test "putting in a lettered scene anywhere changes no other scene's number" (seed: u64) {
   var rng = random.new(seed)
@@ -103,11 +94,26 @@ test "only a number that's all digits is counted on from, however long it is" {
 
 expect numbers_in("{"9".repeat(5000)} INT. A\nINT. B")[1] == "1" + "0".repeat(5000)
 
-test "a line of action that starts with a hashtag isn't a section" {
-  script = read_script("INT. A\n#EndSARS trends on every phone.\n\n#\n\n#1 on the list is rice.")
-  expect script.scenes[0].paragraphs
-    == [:action(["#EndSARS trends on every phone."]), :action(["#1 on the list is rice."])]
+test "a doubtful line under a heading or inside a paragraph is text" {
+  script = read_script("INT. SHOP\nEST. 1962, says the sign.\n\nThe other sign:\nEST. 1970")
+  expect script.scenes.map(scene => scene.paragraphs)
+    == [[:action(["EST. 1962, says the sign."]), :action(["The other sign:", "EST. 1970"])]]
 }
+
+// Comments
+
+expect read_script("INT. A\n[[") fails Problem {
+  message: "line 2: a comment is never closed with ]]",
+}
+
+test "a note that's left open doesn't run on to the end of the next one" {
+  text = "INT. A\n\nRain. [[fix this\n\nINT. B\n\nFog. [[too slow?]]\n\nINT. C"
+  expect read_script(text) fails Problem {
+    message: "line 3: a comment isn't closed with ]] before the next one opens, on line 7",
+  }
+}
+
+// Title pages, sections and synopses
 
 test "only a key in the script's first line starts a title page" {
   first = each("Series of shots:", "Episodes: 4", "Episode 4")
@@ -115,9 +121,23 @@ test "only a key in the script's first line starts a title page" {
     == [:action([first]), :action(["Series: Eko"])]
 }
 
-fn paragraphs_in(text: Str) -> List<Paragraph> {
-  read_script("INT. A\n{text}").scenes[0].paragraphs
+test "a line of action that starts with a hashtag isn't a section" {
+  script = read_script("INT. A\n#EndSARS trends on every phone.\n\n#\n\n#1 on the list is rice.")
+  expect script.scenes[0].paragraphs
+    == [:action(["#EndSARS trends on every phone."]), :action(["#1 on the list is rice."])]
 }
+
+test "a synopsis right under a heading isn't printed, and doesn't hide the speech below it" {
+  script = read_script("INT. A\n= They meet.\nADE\nNo.")
+  expect script.scenes[0].paragraphs == [:speech("ADE", ["No."])]
+}
+
+test "any other line that starts with = is still a synopsis" {
+  line = each("=", "==", "=== Act two", "= = =", "=== ===", "===.", "==[[=]]")
+  expect paragraphs_in("\n{line}\n\nRain.") == [:action(["Rain."])]
+}
+
+// Page breaks
 
 test "three or more = are a page break, with any comments, and spaces at their ends" {
   above = each("", "\n", "# Act two\n", "[[check]]\n")
@@ -125,11 +145,6 @@ test "three or more = are a page break, with any comments, and spaces at their e
     each("===", "========", " \t===\u{a0}", "/* ad */ === [[break]]", "=[[x]]==", "=\u{200b}==")
   expect paragraphs_in("{above}{line}{each("\n", "\n\n")}ADE\nNo.")
     == [:page_break, :speech("ADE", ["No."])]
-}
-
-test "any other line that starts with = is still a synopsis" {
-  line = each("=", "==", "=== Act two", "= = =", "=== ===", "===.", "==[[=]]")
-  expect paragraphs_in("\n{line}\n\nRain.") == [:action(["Rain."])]
 }
 
 test "=== inside a paragraph is text" {
@@ -149,21 +164,11 @@ test "=== on a title page, or above it, leaves it a title page" {
   expect script.opening.is_empty()
 }
 
-// What each line was taken for, without its text.
-fn kinds_in(text: Str) -> List<Text> {
-  script = read_script(text) catch e { return [e.message] }
-  var kinds: List<Text> = script.title_page.map(title => "title {title.line}")
-  for scene in script.scenes {
-    kinds.push("scene {scene.number} {scene.line}")
-    kinds += scene.paragraphs.map(paragraph => match paragraph {
-      :action(lines) => "action {lines.size}"
-      :speech(_, lines) => "speech {lines.size}"
-      :transition(lines) => "transition {lines.size}"
-      :page_break => "page break"
-    })
-  }
+// Invisible characters, spaces and line breaks
 
-  kinds
+test "a byte-order mark from joining two files doesn't hide a heading" {
+  act = "\u{feff}INT. A\n\nRain.\n\n"
+  expect read_script(act + act).scenes.size == 2
 }
 
 test "no invisible character changes what kind of line a line is" {
@@ -188,4 +193,9 @@ test "no kind of space changes what kind of line a line is" {
   for space in drawn.spaces() {
     expect (space, kinds_in(text.replace(" ", space.text))) == (space, kinds_in(text))
   }
+}
+
+test "a word processor's soft line break ends a line" {
+  script = read_script("INT. A\n\nADE{each("\u{2028}", "\u{b}")}No.")
+  expect script.scenes[0].paragraphs == [:speech("ADE", ["No."])]
 }
