@@ -6,6 +6,7 @@ import system
 import ./days
 import ./episodes { Episode, EpisodeNumber }
 import ./layout { lay_out }
+import ./measured { Measured }
 import ./parser
 import ./problem { Problem }
 import ./report
@@ -19,14 +20,30 @@ data Options {
   block: Bool,  // take a script for each episode and any schedule, which ends in .csv, in any order
   pages: Bool,  // print the pages in place of the report
 }
-  where block or files.size >= 1, "too few arguments for SCRIPT [SCHEDULE]: expected at least 1",
-    block or files.size <= 2, "too many arguments for SCRIPT [SCHEDULE]: expected at most 2",
-    not block or files.any(file => not is_csv(file)), "--block needs a script",
-    not block or files.count(is_csv) <= 1, "--block takes at most one schedule",
-    not (pages and if block { files.any(is_csv) } else { files.size == 2 }),
-    "--pages doesn't take a schedule"
+  where block or not inputs_in(files, block).scripts.is_empty(),
+    "too few arguments for SCRIPT [SCHEDULE]: expected at least 1",
+    block or inputs_in(files, block).schedules.size <= 1,
+    "too many arguments for SCRIPT [SCHEDULE]: expected at most 2",
+    not block or not inputs_in(files, block).scripts.is_empty(), "--block needs a script",
+    not block or inputs_in(files, block).schedules.size <= 1, "--block takes at most one schedule",
+    not pages or inputs_in(files, block).schedules.is_empty(), "--pages doesn't take a schedule"
 
 Options is cli.Cli { files as "FILE" }
+
+data Inputs { scripts: List<cli.File>, schedules: List<cli.File> }
+
+// In a block, a schedule is told by its name. Otherwise, it comes after the script.
+fn inputs_in(files: [cli.File], is_block: Bool) -> Inputs {
+  if is_block {
+    return Inputs {
+      scripts: files.filter(file => not is_csv(file)),
+      schedules: files.filter(is_csv),
+    }
+  }
+
+  script = files.first_items(1)
+  Inputs { scripts: script, schedules: files[script.size..] }
+}
 
 fn is_csv(file: cli.File) -> Bool { file.text().lower_ascii().ends_with(".csv") }
 
@@ -49,9 +66,24 @@ fn read_with<T: Owned>(file: cli.File, interpret: fn(Str) -> T fails Problem) ->
 
 fn run(options: Options) -> Exit {
   // All that's printed is one script's result, or one block's.
-  claim never uses Stdout except [run_script, run_block]
+  claim never uses Stdout except [io.write_stdout]
+  claim if succeeds { measure.calls.size == 1 and io.write_stdout.calls.size == 1 }
+  claim before measure(_, is_block) { is_block == options.block }
+
+  // That's the pages of what was measured, or the report on it and on the days added up from it.
   claim if succeeds {
-    (run_script.calls.size, run_block.calls.size) == if options.block { (0, 1) } else { (1, 0) }
+    has_schedule = if options.block { options.files.any(is_csv) } else { options.files.size >= 2 }
+    any measure(_, _) returned measured {
+      if options.pages {
+        io.printed() == report.printed_pages(measured)
+      } else if not has_schedule {
+        io.printed() == report.tables(measured, none)
+      } else {
+        any days.add_up(_, scenes) returned lengths {
+          scenes == measured.scenes and io.printed() == report.tables(measured, lengths)
+        }
+      }
+    }
   }
 
   // Nothing is lost between reading a file and measuring it.
@@ -70,77 +102,41 @@ fn run(options: Options) -> Exit {
   // Nothing is printed for input that's refused.
   claim if fails Problem(_) { io.printed() == "" }
 
-  if options.block { run_block(options) } else { run_script(options) }
+  inputs = inputs_in(options.files, options.block)
+  measured = measure(inputs.scripts, options.block)
+  if options.pages {
+    io.write_stdout(report.printed_pages(measured))
+    return :ok
+  }
+
+  file = inputs.schedules.first() else {
+    io.write_stdout(report.tables(measured, none))
+    return :ok
+  }
+
+  given = measured.episode_numbers()
+  shoot = read_with(file, text => days.add_up(schedule.read_schedule(text, given), measured.scenes))
+  io.write_stdout(report.tables(measured, shoot))
+  exit_for(shoot)
 }
 
-fn run_script(options: Options) -> Exit {
-  // What's printed is the report on the script that was laid out, and on the days added up from it.
+fn measure(scripts: [cli.File], is_block: Bool) -> Measured {
+  // The result has just the episodes that were read, or the script that was laid out.
   claim if succeeds {
-    any lay_out(_) returned layout {
-      if options.pages {
-        io.printed() == report.printed_pages(layout.pages)
-      } else if options.files.size < 2 {
-        io.printed() == report.scene_table(layout.scenes)
-      } else {
-        any days.add_up(_, scenes) returned lengths {
-          scenes == layout.scenes
-            and io.printed() == "{report.scene_table(scenes)}\n{report.day_table(lengths, scenes)}"
-        }
+    if is_block {
+      any read_block(_) returned block {
+        result.source == :block(block)
+          and result.scenes == block.flat_map(episode => episode.scenes)
+      }
+    } else {
+      any lay_out(_) returned layout {
+        result.source == :script(layout.pages) and result.scenes == layout.scenes
       }
     }
   }
 
-  laid_out = read_with(options.files[0], text => lay_out(parser.read_script(text)))
-  if options.pages {
-    io.write_stdout(report.printed_pages(laid_out.pages))
-    return :ok
-  }
-
-  scene_table = report.scene_table(laid_out.scenes)
-  file = options.files.get(1) else {
-    io.write_stdout(scene_table)
-    return :ok
-  }
-
-  shoot = read_with(file, text => days.add_up(schedule.read_schedule(text), laid_out.scenes))
-  io.write_stdout("{scene_table}\n{report.day_table(shoot, laid_out.scenes)}")
-  exit_for(shoot)
-}
-
-fn run_block(options: Options) -> Exit {
-  // What's printed is the report on the episodes that were read, and on the days added up from
-  // them.
-  claim if succeeds {
-    any read_block(_) returned block {
-      if options.pages {
-        io.printed() == report.block_pages(block)
-      } else if not options.files.any(is_csv) {
-        io.printed() == report.block_tables(block)
-      } else {
-        any days.add_up(_, scenes) returned lengths {
-          scenes == block.flat_map(episode => episode.scenes)
-            and io.printed() == report.scheduled_block_tables(block, lengths)
-        }
-      }
-    }
-  }
-
-  block = read_block(options.files.filter(file => not is_csv(file)))
-  if options.pages {
-    io.write_stdout(report.block_pages(block))
-    return :ok
-  }
-
-  file = options.files.first_where(is_csv) else {
-    io.write_stdout(report.block_tables(block))
-    return :ok
-  }
-
-  given = Set.of(block.map(episode => episode.number))
-  scenes = episodes.all_scenes(block)
-  shoot = read_with(file, text => days.add_up(schedule.read_schedule(text, given), scenes))
-  io.write_stdout(report.scheduled_block_tables(block, shoot))
-  exit_for(shoot)
+  if is_block { return Measured.of_block(read_block(scripts)) }
+  Measured.of_script(read_with(scripts[0], text => lay_out(parser.read_script(text))))
 }
 
 // Returns the episodes in order of number.

@@ -7,9 +7,28 @@ import ./eighths { written }
 import ./episodes { Episode }
 import ./galley { Style }
 import ./lengths { SceneLength }
+import ./measured { Measured }
 import ./pages { Page, Row }
 
-pub fn scene_table(scenes: [SceneLength]) -> Text { lined_up(scene_rows(scenes)) }
+// The whole report. `schedule` has the days, if any were given.
+pub fn tables(measured: Measured, schedule: [DayLength]?) -> Text {
+  // Each table is there just when it's due, and they're all about the same scenes.
+  spec scenes = measured.scenes
+  claim match (measured.source, schedule) {
+    (:script(_), none) => result == scene_table(scenes)
+    (:script(_), some(shoot)) => result == "{scene_table(scenes)}\n{day_table(shoot, scenes)}"
+    (:block(block), none) => result == "{scene_table(scenes)}\n{episode_table(block, none)}"
+    (:block(block), some(shoot)) =>
+      result == "{scene_table(scenes)}\n{episode_table(block, shoot)}\n{day_table(shoot, scenes)}"
+  }
+
+  var text = scene_table(measured.scenes)
+  if measured.source is :block(block) { text.add("\n{episode_table(block, schedule)}") }
+  if schedule is some(shoot) { text.add("\n{day_table(shoot, measured.scenes)}") }
+  text
+}
+
+fn scene_table(scenes: [SceneLength]) -> Text { lined_up(scene_rows(scenes)) }
 
 fn scene_rows(scenes: [SceneLength]) -> List<List<Text>> {
   claim result.size == scenes.size + 2
@@ -30,13 +49,8 @@ fn scene_rows(scenes: [SceneLength]) -> List<List<Text>> {
   rows
 }
 
-pub fn block_tables(block: [Episode]) -> Text {
-  "{scene_table(episodes.all_scenes(block))}\n{lined_up(episode_rows(block))}"
-}
-
-pub fn scheduled_block_tables(block: [Episode], shoot: [DayLength]) -> Text {
-  scenes = episodes.all_scenes(block)
-  "{scene_table(scenes)}\n{lined_up(status_rows(block, shoot))}\n{day_table(shoot, scenes)}"
+fn episode_table(block: [Episode], schedule: [DayLength]?) -> Text {
+  lined_up(if schedule is some(shoot) { status_rows(block, shoot) } else { episode_rows(block) })
 }
 
 fn episode_rows(block: [Episode]) -> List<List<Text>> {
@@ -88,7 +102,7 @@ fn status_cell(scenes: [SceneLength], shoot: [DayLength], last_days: Map<Text, S
   "wraps {shoot[last].name}"
 }
 
-pub fn day_table(shoot: [DayLength], scenes: [SceneLength]) -> Text {
+fn day_table(shoot: [DayLength], scenes: [SceneLength]) -> Text {
   var text = "{lined_up(day_rows(shoot))}\n{summary(shoot)}\n"
   left_out = days.unscheduled(shoot, scenes)
   if not left_out.is_empty() { text.add("Scenes not scheduled: {left_out.join(" ")}\n") }
@@ -146,10 +160,12 @@ fn comparison(estimate: Size, measured: Size) -> List<Text> {
   [eighths.format(estimate), eighths.format(measured), change]
 }
 
-pub fn printed_pages(laid_out: [Page]) -> Text { under_rules(laid_out, "page") }
-
-pub fn block_pages(block: [Episode]) -> Text {
-  block.map(episode => under_rules(episode.pages, "episode {episode.number}, page")).join("\n")
+pub fn printed_pages(measured: Measured) -> Text {
+  match measured.source {
+    :script(laid_out) => under_rules(laid_out, "page")
+    :block(block) =>
+      block.map(episode => under_rules(episode.pages, "episode {episode.number}, page")).join("\n")
+  }
 }
 
 // The rule above each page has the label, and then the page's number.
