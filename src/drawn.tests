@@ -265,7 +265,7 @@ pub fn runs_with(property: Str) -> List<List<Char>> {
   })
 }
 
-pub fn invisible_runs() -> List<List<Char>> {
+pub fn invisible_and_control_runs() -> List<List<Char>> {
   runs_with("Default_Ignorable_Code_Point") + [['\0', '\u{c}']]
 }
 
@@ -284,7 +284,7 @@ pub fn riddled(text: Str, char: Char) -> Text {
 // The same text to the eye, with what pasting can bring along. A joiner or a variation selector is
 // put only where there's nothing for it to shape.
 pub fn pasted(edit rng: Rng, text: Str) -> Text {
-  runs = invisible_runs()
+  runs = invisible_and_control_runs()
   shaping = shaping_chars()
 
   // A text never has both CR and LF alone, since two of those in a row would be one CRLF.

@@ -179,7 +179,7 @@ test "no invisible character changes what kind of line a line is" {
     "INT. A\n\nEſt. 1962",
   )
   kinds = kinds_in(text)
-  for char in drawn.invisible_runs().flat_map(run => run) {
+  for char in drawn.invisible_and_control_runs().flat_map(run => run) {
     expect (char, kinds_in(drawn.riddled(text, char))) == (char, kinds)
   }
 }

@@ -42,7 +42,7 @@ test "a day can't be split over two rows whose names only look the same" {
 
 test "no invisible character lets a day be named twice" {
   (name, twin) = each(("Mon 1", "Mon 1"), ("Ọjọ\u{301} Ajé", "o\u{323}jo\u{301}\u{323} aje\u{301}"))
-  for char in drawn.invisible_runs().flat_map(run => run) {
+  for char in drawn.invisible_and_control_runs().flat_map(run => run) {
     riddled = drawn.riddled(twin, char)
     for rows in ["{name},4,1\n{riddled},4,2", "{riddled},4,1\n{name},4,2"] {
       expect complaint(header + rows).starts_with("line 3: there's already a day called")

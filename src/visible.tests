@@ -18,7 +18,7 @@ test "accents, and the joiners inside an emoji or a word, are kept" {
 
 test "of the invisible characters, just those that shape the one before them stay" {
   shaping = drawn.shaping_chars()
-  for char in drawn.invisible_runs().flat_map(run => run) {
+  for char in drawn.invisible_and_control_runs().flat_map(run => run) {
     kept: Text = if shaping.has(char) { "{char}" } else { "" }
     expect as_seen(drawn.riddled("a❤\u{a0}é", char)) == "a❤{kept}\u{a0}é{kept}"
   }
