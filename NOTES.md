@@ -38,8 +38,8 @@
   `Author:`, `Authors:`, `Source:`, `Draft date:` or `Contact:`, in any case and with any kind of space. It
   runs to the first blank line, or to a heading that needs none above it.
 - Lines wrap at spaces, and not at hyphens.
-- The writer's own line breaks and runs of spaces are kept, and a tab is one space. A word processor's
-  soft line break is always a line break of its own, whatever is beside it.
+- The writer's runs of spaces are kept, and a tab is one space. A word processor's soft line break is
+  always a line break of its own, whatever is beside it.
 - Invisible characters and control characters are taken out before anything is read or estimated.
 - A joiner or a variation selector stays if it follows an emoji or any other non-ASCII character but a
   space. So ❤️ is printed whole, but a keycap such as 1️⃣ loses the selector after its digit.
@@ -53,12 +53,14 @@
   that a paragraph's leading `>` makes all its lines a transition.
 - A section, a synopsis or a page break counts as one after a blank line or a heading. Inside a paragraph,
   a section or a synopsis is text.
-- A script is refused if it has no scenes, or a comment that isn't closed before the next of its kind
-  opens. So a cut can hold notes, but not another cut.
+- A script is refused if it has no scenes, or if a comment isn't closed before the next of its kind opens
+  or the script ends. So a cut can hold notes, but not another cut.
 
 **Where a page ends**
 - A page break adds no page if the page ends there anyway. A paragraph with nothing to print, such as a
   lone `!`, gets no page from the page breaks around it.
+- An empty scene's heading is moved down to the next page, except in the three cases that README.md gives.
+  So is a name whose speech has nothing to print.
 - A split speech or paragraph keeps two lines on each side, a parenthetical keeps the line after it,
   and a transition doesn't start a page. These give way only if a page has no other place to end, or at a
   page break.
@@ -71,11 +73,9 @@
 - The Total row adds up the rounded scenes, so it can differ from the number of pages.
 
 **Days**
-- NOW OVER means that a day fitted by the old estimate, and STILL OVER that it didn't.
-  "now fits" means that only the old estimate was over.
 - A scene on several days counts in full on each. Scenes on no day are listed, and don't change the
   exit code.
-- A schedule is refused if it has no days, names a day twice, or names a scene that the script lacks.
+- A schedule is refused if it has no days, or names a scene that the script lacks.
 - Case doesn't matter in scene numbers or in the names of days and columns. Days' names are compared
   without any invisible character, even one that stays.
 - In a cell, any run of spaces or line breaks is one space. Other columns and empty rows are ignored.

@@ -1,19 +1,22 @@
 # Script Pages in Eighths
 
-Lays a television script out on pages, measures each scene in eighths of a page, and flags the
-shooting days that are over their allowance. Beside each length is the writers' room's old estimate,
-which counts bytes, and so makes tone marks look long and quick dialogue look short. The room's Python
-module, legacy/scriptlen.py, still does the parsing, in a sandbox.
+Television crews plan their shooting days by the length of each scene, in eighths of a script page. This
+command lays a script out on pages, measures each scene there, and flags the days that are over their
+allowance.
+
+Beside each new length it shows the old one, which is the writers' room's estimate from the scene's size
+in bytes. That estimate makes Yoruba tone marks look long and quick dialogue look short, so a day can be
+fuller than it seemed. The room's own Python module, legacy/scriptlen.py, parses the script and gives
+the estimate.
 
 ## Running it
-Build it with `stet build`, which needs Python 3.11 or later and a C compiler. It writes tmp/main,
-and the folder tmp/main.foreign, which has to stay beside it.
+You need Stet, Python 3.11 or later, and a C compiler. From the project's top folder, build the command,
+and give it a script and a schedule:
 
-    tmp/main sample/episode.fountain                      # compare the scenes' lengths
-    tmp/main sample/episode.fountain --pages              # see the pages
-    tmp/main sample/episode.fountain sample/schedule.csv  # judge the days too
+    stet build
+    tmp/main sample/episode.fountain sample/schedule.csv
 
-The last of those prints:
+It prints this report:
 
     Scene  Lines    Old    New  Change  Heading
     1         10    3/8    1/8    -2/8  EXT. BALOGUN MARKET - DAWN
@@ -30,10 +33,51 @@ The last of those prints:
 
     Days over their allowance: 1 of 3. The old estimate missed 1.
 
-It exits with 1 if any day is over, with 2 if it can't use its input, with 3 if its output was lost,
-and otherwise with 0.
+The first table has a row for each scene, and the second has one for each day. Lengths are in pages and
+eighths. Tuesday is allowed 4/8, and its scenes came to just that by the old estimate, but they really
+take 5/8. A day has one of four verdicts:
 
-**A script** is UTF-8 text in a subset of Fountain, with a blank line between paragraphs.
+| Verdict | By the old estimate | As it's laid out |
+|-|-|-|
+| fits | within its allowance | within it |
+| now fits | over | within it |
+| NOW OVER | within it | over |
+| STILL OVER | over | over |
+
+The command exits with 1 if any day is over, as it does here. It exits with 2 if it can't use its input,
+with 3 if its output was lost, and otherwise with 0.
+
+Leave out the schedule to see just the scenes' lengths, or add `--pages` to see the pages themselves:
+
+    tmp/main sample/episode.fountain
+    tmp/main sample/episode.fountain --pages
+
+A page has 56 lines. Action wraps at 60 columns, dialogue at 35 and parentheticals at 25. A speech that
+runs over a page ends with (MORE), and resumes under its name with (CONT'D). A scene gets an eighth for
+every seven lines, to the nearest. NOTES.md has the finer rules, such as where a page may end.
+
+If you move tmp/main, keep the folder tmp/main.foreign beside it.
+
+## Writing a script
+A script is UTF-8 text in a subset of the Fountain format, with a blank line between paragraphs. This one
+has a title page, and then a scene with a heading, some action, two speeches and a transition:
+
+    Title: Balogun Market
+    Episode: 4
+
+    INT. ỌLÁDÚNNÍ'S STALL - DAY #2#
+
+    The cash box lies on the counter, empty. [[This note isn't printed.]]
+
+    ỌLÁDÚNNÍ
+    Who locked up?
+
+    BÁBÁTÚNDÉ
+    (quietly)
+    Me, Ma.
+
+    CUT TO:
+
 - A heading starts with `INT`, `EXT`, `INT/EXT`, `EXT/INT` or `I/E` and then a full stop or a space, or
   with `EST.` or a single full stop. It may be in capitals or not. Any of Unicode's spaces will do, such
   as a no-break space, and the heading is printed and estimated as it's typed.
@@ -53,26 +97,36 @@ and otherwise with 0.
 - A title page, which starts with a key such as `Title:`, `Episode:` or `Series:`, isn't printed. Nor are
   `[[notes]]`, `/* cuts */`, `# sections` and `= synopses`. A section needs a space or the line's end
   after its run of `#`, so `#EndSARS` is text.
-- A note or a cut may run over several lines. The text on both sides of it is then one line, as if it
-  were typed on one, and a refusal names the line where that text starts.
+- Notes and cuts are both called comments. One may run over several lines. The text on both sides of it is
+  then one line, as if it were typed on one, and a refusal names the line where that text starts.
+- Pasted text can have invisible characters, which are those that Unicode calls default ignorable, such as
+  a byte-order mark, a soft hyphen or a Hangul filler. None counts as a letter or an accent.
 
-**To start a new page,** as for an act, put `===` on a line of its own, with a blank line above it.
-- Three or more `=` will do, with nothing else on the line but comments. `==` and `=== Act two` are
-  synopses. Inside a paragraph, `===` is text.
-- The break isn't printed, and doesn't end the scene. Neither it nor the space that it leaves counts
+To start a new page, as for an act, put the page break `===` on a line of its own, with a blank line above it.
+- Three or more `=` will do, with nothing else on the line but comments, and spaces at its ends. Any other
+  line that starts with `=`, such as `==` or `=== Act two`, is a synopsis. Inside a paragraph, `===` is text.
+- A page break isn't printed, and doesn't end the scene. Neither it nor the space that it leaves counts
   toward any scene.
 - It never makes an empty page. Several in a row are one, and one at the script's start or end does nothing.
 - Between a heading and the first words of its scene, it would strand the heading. So there it ends the
   page above the heading, which starts the next. An empty scene's heading may end a page just above `===`.
 
-**A schedule** is CSV with the columns `day`, `allowance` and `scenes`, as in `Mon,4 2/8,1 2 12A`.
+## Writing a schedule
+A schedule is a CSV file with a row for each shooting day. This is sample/schedule.csv:
 
-**A page** has 56 lines. Action wraps at 60 columns, dialogue at 35 and parentheticals at 25. A scene
-gets an eighth for every seven lines, to the nearest. NOTES.md has the page break rules.
+    day,allowance,scenes
+    Mon 11 Jan,1 2/8,2 5
+    Tue 12 Jan,4/8,1 3
+    Wed 13 Jan,2/8,4
+
+- The first row names the columns `day`, `allowance` and `scenes`, in any order.
+- A day can have any name, but a schedule that names one twice is refused.
+- Its allowance is in pages and eighths, such as `5`, `4/8` or `4 2/8`.
+- Its scenes are given by their numbers, with spaces between them, as in `1 2 12A`.
 
 ## A block of episodes
-`--block` takes a script for each episode that's shot together, and at most one schedule, in any order.
-The schedule is the file whose name ends in `.csv`, in any case.
+A block is a group of episodes that are shot together. `--block` takes a script for each of them, and at
+most one schedule, in any order. The schedule is the file whose name ends in `.csv`, in any case.
 
     tmp/main --block sample/episode5.fountain sample/block.csv sample/episode.fountain
 
@@ -113,7 +167,7 @@ That prints the following, and exits with 1, since Monday is over:
   and takes no schedule.
 
 ## Limits
-None of these gives a warning.
+In these cases the command may not do what you meant, and it gives no warning.
 
 **Headings**
 - Other forms of heading, such as `SCENE 4: INT. CAR`, `A2 INT. CAR` or `**INT. CAR**`, are read as text.
@@ -140,7 +194,7 @@ None of these gives a warning.
 - Emphasis on both sides of a slash, as in `*yes*/*no*`, opens a cut.
 
 **Pages**
-- `===` right under a line such as `END OF ACT ONE` or `CUT TO:` is no break, and is set as its speech.
+- `===` right under a line such as `END OF ACT ONE` or `CUT TO:` is no page break, and is set as its speech.
 - An act's opening lines, such as `ACT TWO` and `FADE IN:`, count toward the last scene of the act before.
   If that scene is empty, its heading moves into the new act, above them.
 - After a page's worth of empty scenes, a page can end with a name, its parenthetical and (MORE).
@@ -151,6 +205,8 @@ None of these gives a warning.
 - A ditto mark (`"`) opens a quoted cell, so one on each of two rows swallows the second day.
 
 ## What's proved
+`stet prove` shows that the rules below hold for every input, and not just for those that were tried.
+
 The proofs start from the script that the Python module returns, and from the days as they're read
 from the schedule. So a heading, a name or a `===` here is one that the module recognized. If it misses a
 heading, a day can be added up from the wrong scenes, with no warning. NOTES.md and the limits above have
@@ -160,10 +216,9 @@ The rules for pages and lengths hold for any input that isn't refused. Unicode's
 say what's an accent or invisible, and how wide any other letter is.
 
 **Lines**
-- Taking invisible characters out of a script loses no letter, accent or line break, even a soft one. The
-  invisible ones are those that Unicode calls default ignorable, and none counts as a letter or an accent.
-- None is left at a line's start, after a space or after an ASCII character. Which ones stay elsewhere is
-  only tested.
+- Taking invisible characters out of a script loses no letter, accent or line break, even a soft one.
+- No invisible character is left at a line's start, after a space or after an ASCII character. Which ones
+  stay elsewhere is only tested.
 - A combining accent takes no column. Typing one never changes how many lines a text takes at a given
   width.
 - Each line, with its accents on, fits its style's width, and is within 60 columns once it's indented.
@@ -203,38 +258,38 @@ say what's an accent or invisible, and how wide any other letter is.
   only if all its scenes are on some day, and then on the last that has one.
 
 ## What's checked as it runs
-- Python's answers are checked against their types.
+- The Python module runs in a sandbox, and its answers are checked against their types.
 - A script is refused if two scenes share a number, and a schedule if a day lists a scene twice. It's
   proved that neither can get past those checks to a day's total.
 - A block is refused if two episodes share a number, and that can't get past its check either.
 
 ## What's only tested
-- The Python parser and its estimate, and reading the files and the schedule's cells. That includes
-  which lines are headings, names or page breaks, and these five rules:
+`stet test --scripts` tries these on chosen and random inputs, but they aren't proved.
+
+- The Python parser and its estimate are only tested, and so is reading the files and the schedule's cells.
+  That includes which lines are headings, names or page breaks, and these five rules:
   - A heading is treated in the same way, whichever end its number is on.
   - Putting in a scene with a lettered number changes no other scene's number.
   - The parser drops no line but a section, a synopsis, a page break, a comment or part of a title page.
   - Turning a synopsis into a page break changes no scene's number or old estimate.
   - Breaking a comment over more lines, none of them blank, changes no page, number or length.
-- In a block: telling the scripts from the schedule, reading an episode's number from a title page or a
-  schedule, and that parsing one script has no effect on the next.
-- That an invisible character doesn't change what kind of line a line is, or hide a repeated day. This is
-  tested with every one of them.
-- That the parser ends a line at a word processor's soft line break, and that a script has the same pages,
-  numbers and lengths whether its lines end in LF, CRLF or CR.
-- Each style's width and indent, that the writer's own line breaks are kept, and that a repeated name
-  gets (CONT'D) unless it has it already.
-- Which of the allowed places a page ends at, and so how full it is. That includes keeping a line of
-  dialogue with a name that has a parenthetical under it, that a `===` ends no page but its own, and that a
-  script with none is laid out as it was before there were page breaks.
-- Putting the proved cells and rows together for printing: the tables with their titles and padding, the
-  lines under the day table, and each page under its numbered rule.
-- That a sound script or schedule is never refused, and a refusal's message.
+- In a block, the scripts are told from the schedule, and an episode's number is read from a title page or
+  a schedule. Parsing one script has no effect on the next.
+- An invisible character doesn't change what kind of line a line is, or hide a repeated day. This is tested
+  with every one of them.
+- The parser ends a line at a word processor's soft line break. A script has the same pages, numbers and
+  lengths whether its lines end in LF, CRLF or CR.
+- Each style has the right width and indent, the writer's own line breaks are kept, and a repeated name gets
+  (CONT'D) unless it has it already.
+- A page ends at the best of the allowed places, which decides how full it is. A name that has a parenthetical
+  under it keeps a line of dialogue too, and a `===` ends no page but its own.
+- The proved cells and rows are put together rightly for printing. That covers the tables' titles and
+  padding, the lines under the day table, and the numbered rule above each page.
+- A sound script or schedule is never refused, and each refusal has the right message.
 
-src/main.tests draws scripts and schedules at random, runs the whole command on them, and compares its
-pages, tables and exit code with those of a plain version, src/model.tests. Their headings take each
-form, with any kind of space, and a number at either end or none. Names have brackets, and some action
-is one small letter from a name. It also types them with title pages, comments, sections, synopses,
-invisible characters and each kind of line break, which mustn't change the pages. Some have page breaks,
-and the plain version lays out each of their acts alone. Blocks are drawn too, with their files in any
-order, and each episode is compared with the plain version's layout of it alone.
+The tests in src/command/ run the whole command, and there's a file of them for each subject. Many take
+scripts, blocks and schedules that src/drawn.tests draws at random, and compare the pages, tables and exit
+code with those of a plain version, src/model.tests. The drawn scripts have every form of heading, and action
+that's nearly a heading or a name. They're also typed with title pages, comments, sections, synopses,
+invisible characters and each kind of line break, which mustn't change the pages. Each module's own tests
+are beside it in src/, and the scripts in test/ run the built command on the samples and on very large input.
