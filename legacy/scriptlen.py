@@ -94,7 +94,7 @@ def _printed_lines(text):
     comments = _CommentCutter()
     parts, starts_on = [], 0  # The text so far of a line that has comments in it.
     for number, line in enumerate(_typed_lines(text), 1):
-        if not comments.opener and not COMMENT_START.search(line):
+        if not comments.opener and "[[" not in line and "/*" not in line:
             yield number, line.strip()
             continue
 
